@@ -1,0 +1,57 @@
+// What a device may make of an address, as it's written on a sheet.
+import ./glibc { Glibc }
+
+pub type Reading =
+  | plain(u32)                        // inet_pton and inet_aton agree
+  | padded(decimal: u32, aton: u32?)  // four numbers with leading zeros, which aton reads as octal
+  | irregular(aton: u32)              // only aton takes it, as when it's shortened or hexadecimal
+  | unreadable
+
+pub fn Reading.of(written: Str) -> Reading {
+  compare(Glibc.inet_pton(written), Glibc.inet_aton(written), Glibc.inet_pton(unpadded(written)))
+}
+
+// `decimal` is what inet_pton reads once the padding is gone, as a display panel would mean it.
+fn compare(pton: u32?, aton: u32?, decimal: u32?) -> Reading {
+  claim (result is :plain(_)) == (pton is not none and pton == aton)
+  claim if result is :plain(address) { pton == address }
+
+  // No parser's answer is dropped.
+  claim if aton is some(address) { result.candidates().has(address) }
+  claim if result is not :plain(_) and decimal is some(address) { result.candidates().has(address) }
+
+  if pton is some(address) and pton == aton { return :plain(address) }
+  if decimal is some(address) { return :padded(address, aton) }
+  if aton is some(address) { :irregular(address) } else { :unreadable }
+}
+
+fn unpadded(written: Str) -> Text {
+  written.split('.').map(part => without_leading_zeros(part)).join(".")
+}
+
+fn without_leading_zeros(number: Str) -> Str {
+  var rest = number
+  while rest.size > 1 and rest.strip_prefix("0") is some(shorter) { rest = shorter }
+  rest
+}
+
+// The different addresses that the device is known to be able to have.
+pub fn Reading.candidates(self) -> List<u32> {
+  match self {
+    :plain(address) | :irregular(address) => [address]
+    :padded(decimal, some(octal)) if octal != decimal => [decimal, octal]
+    :padded(decimal, _) => [decimal]
+    :unreadable => []
+  }
+}
+
+// Whether the device must have one of the candidates. A shortened address is as likely to be a slip
+// in copying as what inet_aton makes of it, so it could stand for anything.
+pub fn Reading.is_known(self) -> Bool { self is :plain(_) | :padded(_, _) }
+
+// The address, if there's only one that the device can have.
+pub fn Reading.only(self) -> u32? {
+  if @is_known() and @candidates() is [address] { address } else { none }
+}
+
+pub fn dotted(address: u32) -> Text { address.be_bytes().map(byte => "{byte}").join(".") }

@@ -1,0 +1,44 @@
+// These tests call the real glibc.
+
+expect Reading.of("10.101.50.20") == :plain(0x0a65_3214)
+expect Reading.of("0.0.0.0") == :plain(0)
+expect Reading.of("255.255.255.255") == :plain(0xffff_ffff)
+expect dotted(0x0a65_3214) == "10.101.50.20"
+
+test "padding that octal changes gives two readings" {
+  reading = Reading.of("010.101.050.020")
+  expect reading.candidates().map(dotted) == ["10.101.50.20", "8.101.40.16"]
+  expect reading.is_known() and reading.only() is none
+}
+
+test "padding that octal leaves alone, or can't read, gives one" {
+  expect Reading.of("192.168.001.000") == :padded(0xc0a8_0100, 0xc0a8_0100)
+  expect Reading.of("192.168.001.000").only() == 0xc0a8_0100
+  expect Reading.of("10.0.0.089") == :padded(0x0a00_0059, none)
+  expect Reading.of("10.0.0.089").only() == 0x0a00_0059
+}
+
+test "what only inet_aton takes isn't trusted" {
+  reading = Reading.of(each("10.1.5", "10.65541", "167837701", "0xa.1.0.5", "10.1.0.5 or 6"))
+  expect reading == :irregular(0x0a01_0005)
+  expect not reading.is_known() and reading.only() is none
+}
+
+test "anything else is unreadable" {
+  written =
+    each("", "DHCP", "10.0.0.256", "10.0.0.1.2", "10..0.1", "10.0.0.1\0x", "1O.0.0.1", "::1")
+  expect Reading.of(written) == :unreadable
+}
+
+test "any address reads back as it's printed" (address: u32) {
+  expect Reading.of(dotted(address)) == :plain(address)
+}
+
+test "a panel's three digits are read in decimal, and in octal where they can be" {
+  for number in 0..100 {
+    decimal = u32(0x0a00_0000 + number)
+    is_octal = number / 10 < 8 and number % 10 < 8
+    octal: u32? = if is_octal { u32(0x0a00_0000 + number / 10 * 8 + number % 10) } else { none }
+    expect Reading.of("10.0.0.{number.zero_pad(3)}") == :padded(decimal, octal)
+  }
+}
