@@ -1,0 +1,59 @@
+// Which addresses a device takes to be on its own wire.
+import ./readings { dotted }
+
+// The number of leading ones in a mask.
+pub type Prefix = Int where 0 <= it <= 32
+
+// What's set on a device's panel.
+pub data Setting { address: u32, prefix: Prefix }
+
+Setting is Shown {
+  fn text(self) -> Text { "{dotted(@address)}/{@prefix}" }
+}
+
+pub fn mask_of(prefix: Prefix) -> u32 { u32((1 << 32) - (1 << (32 - prefix))) }
+
+// Returns none for a mask that has a gap in its ones, since devices differ on what that means.
+pub fn prefix_of(mask: u32) -> Prefix? {
+  for prefix in 0..=32 {
+    if mask_of(prefix) == mask { return prefix }
+  }
+
+  none
+}
+
+pub fn Setting.network(self) -> u32 { @address & mask_of(@prefix) }
+pub fn Setting.broadcast(self) -> u32 { @address | ~mask_of(@prefix) }
+
+pub fn Setting.covers(self, address: u32) -> Bool {
+  claim result == is_local(self, address)
+
+  (address & mask_of(@prefix)) == @network()
+}
+
+// No device can have an address in 0.x.x.x or 127.x.x.x, or a multicast one or any above those.
+pub fn is_assignable(address: u32) -> Bool { (address >> 24) is 1..=126 | 128..=223 }
+
+// A subnet's first and last addresses stand for all of it, unless it has no others (RFC 3021).
+pub fn Setting.reserves(self, address: u32) -> Bool {
+  @prefix < 31 and (address == @network() or address == @broadcast())
+}
+
+pub fn Setting.is_usable(self) -> Bool { is_assignable(@address) and not @reserves(@address) }
+
+// Two addresses are on one subnet if they begin with the same `prefix` bits.
+pub spec fn is_local(setting: Setting, address: u32) -> Bool {
+  host_bits = 32 - setting.prefix
+  (u64(setting.address) >> host_bits) == (u64(address) >> host_bits)
+}
+
+// Whether this device would send straight to that address, as to another device.
+pub fn Setting.sees(self, address: u32) -> Bool {
+  claim if result { is_local(self, address) }
+
+  @is_usable() and @covers(address) and is_assignable(address) and not @reserves(address)
+}
+
+pub fn see_each_other(first: Setting, second: Setting) -> Bool {
+  first.sees(second.address) and second.sees(first.address)
+}
