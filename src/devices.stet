@@ -1,0 +1,61 @@
+// One row of an address sheet: a device, or one port of a device that has several.
+import ./readings { Reading }
+import ./subnets { Prefix, Setting, mask_of, prefix_of }
+
+// An address or a mask.
+pub data Entry { written: Text, reading: Reading }
+
+pub data Device {
+  name: Text,
+  address: Entry,
+  mask: Entry,
+  run: Text,  // the cable run, which is one physical network
+  needs_ladder: Bool,
+  is_locked: Bool,
+}
+
+pub fn Entry.of_address(written: Str) -> Entry { Entry { written, reading: Reading.of(written) } }
+
+// Some panels show a mask as its length, such as 24 or /24.
+pub fn Entry.of_mask(written: Str) -> Entry {
+  if written.trim_prefix("/").parse_digits(10) is some(number)
+      and Prefix.of(number) is some(prefix) {
+    return Entry { written, reading: :plain(mask_of(prefix)) }
+  }
+
+  Entry { written, reading: Reading.of(written) }
+}
+
+pub fn Device.prefix(self) -> Prefix? { prefix_of(try @mask.reading.only()) }
+
+// Every setting that the device may have. It's empty if the sheet doesn't tell, and the device may
+// then have any.
+pub fn Device.settings(self) -> List<Setting> {
+  prefix = @prefix() else return []
+  if not @address.reading.is_known() { return [] }
+  @address.reading.candidates().map(address => Setting { address, prefix })
+}
+
+// The setting, if there's only one that the device can have.
+pub fn Device.setting(self) -> Setting? {
+  if @settings() is [setting] { setting } else { none }
+}
+
+pub fn Device.is_address_queried(self) -> Bool {
+  claim if @address.reading.candidates().size > 1 { result }
+
+  @address.reading is not :plain(_)
+}
+
+pub fn Device.is_mask_queried(self) -> Bool {
+  claim if @mask.reading.candidates().size > 1 { result }
+
+  @mask.reading is not :plain(_) or @prefix() is none
+}
+
+pub fn Device.is_queried(self) -> Bool {
+  // Nothing is left in doubt without a query.
+  claim if @settings().size != 1 { result }
+
+  @is_address_queried() or @is_mask_queried()
+}

@@ -1,0 +1,16 @@
+// Short ways for tests to write devices.
+import ./devices { Device, Entry }
+
+// Reads a device such as "10.0.0.1/24", which may be followed by "locked", "ladder" and "@RUN".
+pub fn device(text: Str, name: Str = "device") -> Device {
+  words = text.words().list()
+  (address, mask) = words[0].cut('/')
+  Device {
+    name,
+    address: Entry.of_address(address),
+    mask: Entry.of_mask(mask else ""),
+    run: words.first_where(word => word.starts_with("@"))?.trim_prefix("@") else "stage",
+    needs_ladder: words.has("ladder"),
+    is_locked: words.has("locked"),
+  }
+}
