@@ -1,5 +1,6 @@
-// Short ways for tests to write devices.
+// Short ways for tests to write devices and rigs.
 import ./devices { Device, Entry }
+import ./rig { Link, Rig }
 
 // Reads a device such as "10.0.0.1/24", which may be followed by "locked", "ladder" and "@RUN".
 pub fn device(text: Str, name: Str = "device") -> Device {
@@ -12,5 +13,13 @@ pub fn device(text: Str, name: Str = "device") -> Device {
     run: words.first_where(word => word.starts_with("@"))?.trim_prefix("@") else "stage",
     needs_ladder: words.has("ladder"),
     is_locked: words.has("locked"),
+  }
+}
+
+// The devices are named by their positions, as d0, d1 and so on.
+pub fn rig_of(devices: [Str], links: [(Size, Size)]) -> Rig {
+  Rig {
+    devices: List.filled_by(devices.size, index => device(devices[index], "d{index}")),
+    links: links.map(((first, second)) => Link { first, second }),
   }
 }

@@ -45,13 +45,30 @@ pub fn Reading.candidates(self) -> List<u32> {
   }
 }
 
+// This and `only` are asked of every device for each connection, so they make no list.
+pub fn Reading.may_be(self, address: u32) -> Bool {
+  claim result == @candidates().has(address)
+
+  match self {
+    :plain(read) | :irregular(read) => read == address
+    :padded(decimal, aton) => decimal == address or aton == address
+    :unreadable => false
+  }
+}
+
 // Whether the device must have one of the candidates. A shortened address is as likely to be a slip
 // in copying as what inet_aton makes of it, so it could stand for anything.
 pub fn Reading.is_known(self) -> Bool { self is :plain(_) | :padded(_, _) }
 
 // The address, if there's only one that the device can have.
 pub fn Reading.only(self) -> u32? {
-  if @is_known() and @candidates() is [address] { address } else { none }
+  claim result == if @is_known() and @candidates() is [address] { some(address) } else { none }
+
+  match self {
+    :plain(address) => address
+    :padded(decimal, aton) if aton is none or aton == decimal => decimal
+    else => none
+  }
 }
 
 pub fn dotted(address: u32) -> Text { address.be_bytes().map(byte => "{byte}").join(".") }

@@ -1,0 +1,114 @@
+// All the devices in the building, and whether each required connection will work.
+import ./devices { Device }
+import ./subnets { Setting, is_local }
+
+// A required connection, between two positions in the list of devices.
+pub data Link { first: Size, second: Size }
+
+pub data Rig { devices: List<Device>, links: List<Link> }
+  where links.all(link => link.first < devices.size and link.second < devices.size)
+
+// Which ends of a connection see the other as local.
+pub type Sight = both | only_first | only_second | neither
+
+pub fn sight(first: Setting, second: Setting) -> Sight {
+  match (first.sees(second.address), second.sees(first.address)) {
+    (true, true) => :both
+    (true, false) => :only_first
+    (false, true) => :only_second
+    (false, false) => :neither
+  }
+}
+
+pub type Verdict =
+  | passes
+  | separate_runs
+  | one_way
+  | neither_way
+  | duplicate  // the ends see each other, but another device answers to the address of one
+  | unsure     // it depends on the answer to a query
+
+// The sight between two devices, if it's the same however their addresses are read.
+pub fn certain_sight(first: Device, second: Device) -> Sight? {
+  claim if result is some(seen) {
+    not first.settings().is_empty()
+      and not second.settings().is_empty()
+      and every a in first.settings() {
+        every b in second.settings() { sight(a, b) == seen }
+      }
+  }
+
+  firsts = first.settings()
+  seconds = second.settings()
+  seen = sight(try firsts.first(), try seconds.first())
+  if firsts.all(a => seconds.all(b => sight(a, b) == seen)) { seen } else { none }
+}
+
+pub fn Rig.verdict(self, link: Link) -> Verdict {
+  require link.first < @devices.size and link.second < @devices.size
+  spec one = @devices[link.first]
+  spec other = @devices[link.second]
+
+  claim if result is :passes {
+    one.run == other.run
+      and not one.settings().is_empty()
+      and not other.settings().is_empty()
+      and every a in one.settings() {
+        every b in other.settings() { is_local(a, b.address) and is_local(b, a.address) }
+      }
+  }
+
+  first = @devices[link.first]
+  second = @devices[link.second]
+  if first.run != second.run { return :separate_runs }
+  match certain_sight(first, second) else return :unsure {
+    :only_first | :only_second => :one_way
+    :neither => :neither_way
+    :both => {
+      if @is_duplicated(link.first) or @is_duplicated(link.second) { return :duplicate }
+      if @may_be_duplicated(link.first) or @may_be_duplicated(link.second) { return :unsure }
+      :passes
+    }
+  }
+}
+
+fn Rig.may_be_duplicated(self, index: Size) -> Bool {
+  device = @devices[index]
+  addresses = device.address.reading.candidates()
+  for other_index, other in @devices {
+    if other_index != index
+        and addresses.any(address => other.address.reading.may_be(address))
+        and other.run == device.run {
+      return true
+    }
+  }
+
+  false
+}
+
+fn Rig.is_duplicated(self, index: Size) -> Bool {
+  device = @devices[index]
+  address = device.address.reading.only() else return false
+  @devices.count(other => other.address.reading.only() == address and other.run == device.run) > 1
+}
+
+// An address that several devices on one run have, or may have.
+pub data Duplicate { run: Text, address: u32, holders: List<Size> }
+
+pub fn Rig.duplicates(self) -> List<Duplicate> {
+  var holders = Map<(Text, u32), List<Size>>()
+  for index, device in @devices {
+    for address in device.address.reading.candidates() {
+      holders.get_or_insert((device.run, address), []).push(index)
+    }
+  }
+
+  var duplicates = List<Duplicate>()
+  for (run, address), indexes in holders {
+    if indexes.size > 1 {
+      duplicates.push(Duplicate { run, address, holders: indexes })
+    }
+  }
+
+  duplicates
+}
