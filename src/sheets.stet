@@ -1,0 +1,131 @@
+// Reads address sheets, which are CSV files with a row for each device, into one rig.
+import csv
+import unicode
+import ./devices { Device, Entry }
+import ./rig { Link, Rig }
+
+pub data Sheet { name: Text, text: Text }
+
+// A mistake that stops the check. A doubtful address or mask isn't one, since it's queried.
+pub data Mistake { sheet: Text, line: Int, problem: Text }
+
+Mistake is Shown {
+  fn text(self) -> Text { "{@sheet}, line {@line}: {@problem}" }
+}
+
+const columns: List<Text> = ["name", "address", "mask", "run", "ladder", "locked", "needs"]
+
+type Row { sheet: Text, line: Int, device: Device, needs: List<Text> }
+
+fn Row.mistake(self, problem: Str) -> Mistake { Mistake { sheet: @sheet, line: @line, problem } }
+
+pub fn load(sheets: [Sheet]) -> Rig {
+  var rows = List<Row>()
+  for sheet in sheets {
+    rows.append(read_rows(sheet) catch csv.ParseError(e) {
+      fail Mistake { sheet: sheet.name, line: e.line, problem: "{e.kind.message()}" }
+    })
+  }
+
+  Rig { devices: devices_of(rows), links: links_of(rows) }
+}
+
+fn read_rows(sheet: Sheet) -> List<Row> {
+  var reader = csv.named_reader(sheet.text, ',')
+  reader.rename_columns(name => unicode.name_key(name))
+  if columns.first_where(column => not reader.names.has(column)) is some(missing) {
+    fail Mistake { sheet: sheet.name, line: reader.line, problem: "there's no {missing} column" }
+  }
+
+  var rows = List<Row>()
+  while reader.next() {
+    // A spreadsheet saves an empty row as a line of commas.
+    if reader.row.all(cell => unicode.trim(cell).is_empty()) { continue }
+    device = read_device(reader) catch BadCell(e) {
+      fail Mistake { sheet: sheet.name, line: reader.line, problem: e.problem }
+    }
+
+    needs = cell(reader, "needs").split(';').map(name => copy unicode.trim(name))
+    rows.push(Row {
+      sheet: sheet.name,
+      line: reader.line,
+      device,
+      needs: needs.filter(name => not name.is_empty()),
+    })
+  }
+
+  rows
+}
+
+type BadCell { problem: Text }
+
+fn read_device(reader: csv.Reader) -> Device {
+  Device {
+    name: filled_cell(reader, "name"),
+    address: Entry.of_address(cell(reader, "address")),
+    mask: Entry.of_mask(cell(reader, "mask")),
+    run: filled_cell(reader, "run"),
+    needs_ladder: yes_or_no(reader, "ladder"),
+    is_locked: yes_or_no(reader, "locked"),
+  }
+}
+
+fn cell(reader: csv.Reader, column: Str) -> Text {
+  unicode.trim(reader.get(column) else panic("read_rows has checked the header"))
+}
+
+fn filled_cell(reader: csv.Reader, column: Str) -> Text {
+  text = cell(reader, column)
+  if text.is_empty() { fail BadCell { problem: "the {column} is blank" } }
+  text
+}
+
+// A blank isn't taken for no, or one that was overlooked would unlock a device.
+fn yes_or_no(reader: csv.Reader, column: Str) -> Bool {
+  match cell(reader, column).lower_ascii() {
+    "yes" | "y" => true
+    "no" | "n" => false
+    else => fail BadCell { problem: "{column} has to be yes or no" }
+  }
+}
+
+// Gives each run the spelling that it first had, so that "Stage" and "stage" compare equal.
+fn devices_of(rows: [Row]) -> List<Device> {
+  var spellings = Map<Text, Text>(), devices = List<Device>()
+  for row in rows {
+    run = spellings.get_or_insert(unicode.name_key(row.device.run), row.device.run)
+    devices.push(Device { ..row.device, run })
+  }
+
+  devices
+}
+
+fn positions_by_name(rows: [Row]) -> Map<Text, Size> {
+  var positions = Map<Text, Size>()
+  for index, row in rows {
+    key = unicode.name_key(row.device.name)
+    if positions.get(key) is some(earlier) {
+      place = "{rows[earlier].sheet}, line {rows[earlier].line}"
+      fail row.mistake("{row.device.name} is already the name of a device at {place}")
+    }
+
+    positions[key] = index
+  }
+
+  positions
+}
+
+fn links_of(rows: [Row]) -> List<Link> {
+  positions = positions_by_name(rows)
+  var links = List<Link>(), pairs = Set<(Size, Size)>()
+  for first, row in rows {
+    for name in row.needs {
+      second = positions.get(unicode.name_key(name))
+        else fail row.mistake("{row.device.name} needs {name}, which isn't on any sheet")
+      if second == first { fail row.mistake("{row.device.name} needs itself") }
+      if pairs.add((min(first, second), max(first, second))) { links.push(Link { first, second }) }
+    }
+  }
+
+  links
+}

@@ -1,0 +1,60 @@
+import ./fixtures { device }
+
+const header = "name,address,mask,run,ladder,locked,needs\n"
+
+fn load_text(text: Str) -> Rig { load([Sheet { name: "tour.csv", text }]) }
+
+fn mistake_in(text: Str) -> Text {
+  _ = load_text(text) catch e { return e.text() }
+  "none"
+}
+
+test "sheets are joined, and a connection that both ends list counts once" {
+  rig = load([
+    Sheet { name: "tour.csv", text: header + "Desk,10.0.0.1,8,Stage,no,no,NODE; rack;\n" },
+    Sheet {
+      name: "house.csv",
+      text: header + "Node,10.0.0.2,8,stage,yes,no,desk\nRack,10.0.0.3,8,Pit,no,yes,\n",
+    },
+  ])
+
+  expect rig.devices == [
+    device("10.0.0.1/8 @Stage", "Desk"),
+    device("10.0.0.2/8 @Stage ladder", "Node"),
+    device("10.0.0.3/8 @Pit locked", "Rack"),
+  ]
+  expect rig.links == [Link { first: 0, second: 1 }, Link { first: 0, second: 2 }]
+}
+
+test "a spreadsheet's habits are accepted" {
+  text = "\u{feff}Locked, Name ,Notes,Address,Mask,Run,Ladder,Needs,,\r\n"
+    + ",,,,,,,,,\r\n"
+    + "Y,\"Desk, main\",spare fader, 010.0.0.1\u{a0},8,stage,N,,,\r\n"
+  expect load_text(text).devices == [device("010.0.0.1/8 locked", "Desk, main")]
+}
+
+test "a doubtful address or mask isn't a mistake" {
+  expect load_text(header + "Desk,DHCP,,stage,no,no,\n").devices == [device("DHCP/", "Desk")]
+}
+
+test "a mistake in the header" {
+  expect mistake_in("") == "tour.csv, line 1: there's no name column"
+  expect mistake_in(header.replace("needs", "need")) == "tour.csv, line 1: there's no needs column"
+}
+
+table BadRow | row: Str                           | problem: Str {
+  no_name    | ",10.0.0.2,8,stage,no,no,"         | "the name is blank"
+  no_run     | "Node,10.0.0.2,8, ,no,no,"         | "the run is blank"
+  no_locked  | "Node,10.0.0.2,8,stage,no,,"       | "locked has to be yes or no"
+  odd_ladder | "Node,10.0.0.2,8,stage,tall,no,"   | "ladder has to be yes or no"
+  stranger   | "Node,10.0.0.2,8,stage,no,no,Dsek" | "Node needs Dsek, which isn't on any sheet"
+  itself     | "Node,10.0.0.2,8,stage,no,no,node" | "Node needs itself"
+  same_name  | "DESK,10.0.0.2,8,stage,no,no,"     | "DESK is already the name of a device at tour.csv, line 2"
+  open_quote | "\"Node,10.0.0.2,8,stage,no,no,"   | "a quote isn't closed"
+}
+
+test "a mistake in a row names its line" {
+  bad = each(BadRow.all)
+  expect mistake_in("{header}Desk,10.0.0.1,8,stage,no,no,\n{bad.row}\n")
+    == "tour.csv, line 3: {bad.problem}"
+}
