@@ -1,17 +1,35 @@
-// loadin ADDRESS...
+// loadin SHEET...
 import cli
-import ./readings { Reading, dotted }
+import io
+import system
+import ./report { Report }
+import ./sheets { Sheet }
 
-// Prints the ways in which each address could be read.
-data Options { addresses: List<Text> }
+// Predicts which lighting devices can talk to each other. Each SHEET is a CSV file with the columns
+// name, address, mask, run, ladder, locked and needs. Exits with 0 if all is well, 1 if something
+// needs attention, and 2 if a sheet can't be used.
+data Options { sheets: Files }
 
-Options is cli.Cli { addresses as "ADDRESS" }
+type Files = List<cli.File> where it.size > 0
+
+Options is cli.Cli { sheets as "SHEET" }
+
+fn read_sheets(files: [cli.File]) -> List<Sheet> {
+  files.map(file => Sheet { name: file.text(), text: io.read_text(file.path()) })
+}
+
+fn report_error(exit_code: u8, message: Str) -> u8 {
+  io.report(exit_code, "loadin: {system.unquoted_line(message)}")
+}
 
 fn main() -> u8 {
   options = cli.read<Options>("loadin") catch e { return cli.report(e) }
-  for address in options.addresses {
-    Console.print(Reading.of(address).candidates().map(dotted).join(" or "))
+  texts = read_sheets(options.sheets) catch e { return report_error(2, "{e.unquoted()}") }
+  rig = sheets.load(texts) catch mistake { return report_error(2, mistake.text()) }
+  report = Report.of(rig)
+  io.with_stdout(add => add(report.text)) catch e {
+    return report_error(3, "the report is incomplete: {e.text()}")
   }
 
-  0
+  if report.is_clear { 0 } else { 1 }
 }

@@ -1,0 +1,52 @@
+// These tests run the real main on a simulated machine.
+import server/scenarios { CommandResult, run_command }
+
+const header = "name,address,mask,run,ladder,locked,needs\n"
+
+const tour: Text = "{header}Desk,10.0.0.1,255.0.0.0,stage,no,no,Node\n"
+const good: Text = "{header}Node,10.0.0.2,255.255.255.0,stage,yes,no,\n"
+const narrow: Text = "{header}Node,10.0.1.2,255.255.255.0,stage,yes,no,\n"
+
+fn with_sheets(scene: fn()) {
+  files: [(Str, [u8])] = [("tour.csv", tour), ("good.csv", good), ("narrow.csv", narrow)]
+  scenarios.run(main, autostart: false, files: files, scene)
+}
+
+test "a rig with nothing wrong exits with 0" with scenarios {
+  stdout = """
+    Connections that pass
+      Desk and Node
+
+    As written: 0 queries, 0 duplicates, 1 of 1 required connection passing.
+
+    """
+  with_sheets(() => {
+    expect run_command("tour.csv good.csv") == CommandResult { stdout }
+  })
+}
+
+test "a one-way pair exits with 1" with scenarios {
+  stdout = """
+    One-way pairs
+      Desk (10.0.0.1/8) sees Node (10.0.1.2/24), which doesn't see it back.
+
+    As written: 0 queries, 0 duplicates, 0 of 1 required connection passing.
+
+    """
+  with_sheets(() => {
+    expect run_command("tour.csv narrow.csv") == CommandResult { exit_code: 1, stdout }
+  })
+}
+
+test "a sheet that can't be used exits with 2" with scenarios {
+  with_sheets(() => {
+    expect run_command("tour.csv") == CommandResult {
+      exit_code: 2,
+      stderr: "loadin: tour.csv, line 2: Desk needs Node, which isn't on any sheet\n",
+    }
+
+    expect run_command("tour.csv lost.csv")
+      == CommandResult { exit_code: 2, stderr: "loadin: lost.csv: no such file or folder\n" }
+    expect run_command("").exit_code == 2
+  })
+}
