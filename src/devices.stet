@@ -1,5 +1,5 @@
 // One row of an address sheet: a device, or one port of a device that has several.
-import ./readings { Reading }
+import ./readings { Reading, dotted }
 import ./subnets { Prefix, Setting, mask_of, prefix_of }
 
 // An address or a mask.
@@ -58,4 +58,21 @@ pub fn Device.is_queried(self) -> Bool {
   claim if @settings().size != 1 { result }
 
   @is_address_queried() or @is_mask_queried()
+}
+
+// An entry that already has the right value stays as it was written, and so does any query on it.
+pub fn Device.with_setting(self, setting: Setting) -> Device {
+  Device {
+    ..self,
+    address: @address.with_value(setting.address),
+    mask: @mask.with_value(mask_of(setting.prefix)),
+  }
+}
+
+fn Entry.with_value(self, value: u32) -> Entry {
+  if @reading.only() == value {
+    self
+  } else {
+    Entry { written: dotted(value), reading: :plain(value) }
+  }
 }

@@ -57,3 +57,14 @@ pub fn Setting.sees(self, address: u32) -> Bool {
 pub fn see_each_other(first: Setting, second: Setting) -> Bool {
   first.sees(second.address) and second.sees(first.address)
 }
+
+// A /31 can't be widened safely, since one of its two addresses may then be reserved.
+pub fn Setting.is_widening_of(self, narrow: Setting) -> Bool {
+  claim if result {
+    every address: u32 {
+      if narrow.sees(address) { @sees(address) }
+    }
+  }
+
+  @address == narrow.address and @prefix <= narrow.prefix < 31
+}
