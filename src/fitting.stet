@@ -1,0 +1,98 @@
+// Chooses a new setting for one device in a draft.
+import ./drafts { Draft }
+import ./subnets { Prefix, Setting, mask_of }
+
+// The masks that a crew expects to see, from the narrowest. Nothing wider is ever introduced.
+const usual_prefixes: List<Prefix> = [24, 16, 8]
+const widest_prefix = 8
+
+// Returns a setting with which the device and the anchor see each other. Of those that reach the
+// most other peers, it's the one with the least to type.
+pub fn fit_to(draft: Draft, index: Size, anchor: Size) -> Setting? {
+  own = draft.original(index)
+  target = try draft.settings(anchor).first()
+  subnet = Setting { ..target, prefix: max(target.prefix, widest_prefix) }
+  kept = with_prefixes(own.address, [own.prefix, subnet.prefix])
+
+  var options = List<Setting>()
+  if not draft.is_contested(index) { options.extend(kept) }
+  for address in new_addresses(draft, index, subnet) {
+    options.append(with_prefixes(address, [subnet.prefix]))
+  }
+
+  if draft.is_contested(index) { options.extend(kept) }
+  options.retain(setting => draft.reaches(setting, anchor))
+
+  // A peer that can't follow this device matters more than any that can.
+  options.min_by(setting => {
+    missed = draft.peers(index).filter(peer => not draft.reaches(setting, peer))
+    (missed.count(peer => not draft.can_move(peer)), missed.size)
+  })
+}
+
+fn with_prefixes(address: u32, preferred: [Prefix]) -> List<Setting> {
+  var settings = List<Setting>()
+  for prefix in preferred { settings.push_unique(Setting { address, prefix }) }
+  for prefix in usual_prefixes { settings.push_unique(Setting { address, prefix }) }
+  settings
+}
+
+// Addresses to try other than the sheet's: one that the draft has already given the device, a free
+// one in the subnet, and a free one in the narrowest part of it that a peer is confined to.
+fn new_addresses(draft: Draft, index: Size, subnet: Setting) -> List<u32> {
+  own = draft.original(index).address
+  current = draft.current(index).address
+  confined = draft.peers(index)
+    .filter(peer => not draft.can_move(peer))
+    .flat_map(peer => draft.settings(peer))
+    .filter(setting => setting.prefix > subnet.prefix and subnet.covers(setting.address))
+
+  var addresses = List<u32>()
+  if current != own { addresses.push(current) }
+  if free_address(draft, subnet, own) is some(free) { addresses.push(free) }
+  if confined.max_by(setting => setting.prefix) is some(narrowest)
+      and free_address(draft, narrowest, own) is some(free) {
+    addresses.push(free)
+  }
+
+  addresses
+}
+
+// Returns the device's setting with a mask that's wide enough to see the peer.
+pub fn widen_to(draft: Draft, index: Size, peer: Size) -> Setting? {
+  own = draft.current(index)
+  address = draft.current(peer).address
+  usual_prefixes
+    .map(prefix => Setting { ..own, prefix })
+    .first_where(wide => wide.prefix < own.prefix and wide.sees(address))
+}
+
+// Returns the device's setting with a free address, seen by every peer that sees the present one.
+pub fn renumber(draft: Draft, index: Size) -> Setting? {
+  own = draft.current(index)
+  var prefix = max(own.prefix, widest_prefix)
+  for peer in draft.peers(index) {
+    for setting in draft.settings(peer) {
+      if setting.sees(own.address) { prefix = max(prefix, setting.prefix) }
+    }
+  }
+
+  Setting { ..own, address: try free_address(draft, Setting { ..own, prefix }, own.address) }
+}
+
+// Looks upward from the neighbor's first three numbers and the device's own last one, which crews
+// often use as a unit's number. An address that ends in 0 or 255 is skipped even where it's legal.
+fn free_address(draft: Draft, neighbor: Setting, own: u32) -> u32? {
+  if not neighbor.is_usable() { return none }
+  start = (neighbor.address & 0xffff_ff00) | (own & 0xff)
+  host_mask = ~mask_of(neighbor.prefix)
+  for step in 0..=host_mask {
+    // This wraps around to the start of the subnet.
+    address = neighbor.network() | ((start +% step) & host_mask)
+    if (address & 0xff) is 1..=254 and not draft.is_taken(address) and neighbor.sees(address) {
+      return address
+    }
+  }
+
+  none
+}
