@@ -1,0 +1,148 @@
+// Looks for a short list of changes. Finding the very shortest is as hard as a vertex cover, so
+// this keeps making the move that mends a problem for the least effort, until no move helps.
+import ./drafts { Draft, Score }
+import ./fitting { fit_to, renumber, widen_to }
+import ./plans { Plan }
+import ./rig { Rig }
+import ./subnets { Setting }
+
+// A move begins with one device. Any peer that it would leave behind follows it, and so on.
+type Move =
+  | join(device: Size, anchor: Size)  // fit a device to a peer
+  | meet(device: Size, peer: Size)    // widen its mask, and fit the peer to it
+  | renumber(Size)                    // give up a duplicate address
+  | restore(Size)                     // take back a change, which later ones may have made needless
+
+// What a move costs for each problem that it mends. It's negative if the move saves effort.
+data Price { effort: F64, typing: F64 }
+
+type Offer { move: Move, price: Price }
+
+pub fn suggest(rig: Rig) -> Plan {
+  claim result.rig == rig
+
+  var draft = Draft(rig)
+  while improve(edit draft) {}
+  Plan.checked(rig, draft.changes) else panic("the search keeps only safe trials")
+}
+
+// Makes the moves that help, cheapest first, and returns false if there were none. Each lowers the
+// score, so the search ends.
+fn improve(edit draft: Draft) -> Bool {
+  score_before = draft.score
+  var offers = Heap<Offer>()
+  for move in moves(draft) {
+    if attempt(edit draft, move) is some(price) { offers.push(Offer { move, price }, is_cheaper) }
+    draft.undo_trial()
+  }
+
+  // The moves made since an offer was priced may have raised its price, and then it waits its turn.
+  while offers.pop(is_cheaper) is some(offer) {
+    if attempt(edit draft, offer.move) is some(price) {
+      repriced = Offer { ..offer, price }
+      if is_cheaper(offer, repriced) {
+        offers.push(repriced, is_cheaper)
+      } else {
+        draft.keep_trial()
+      }
+    }
+
+    draft.undo_trial()
+  }
+
+  draft.score < score_before
+}
+
+fn is_cheaper(a: Offer, b: Offer) -> Bool {
+  a.price.effort < b.price.effort
+    or (a.price.effort == b.price.effort and a.price.typing < b.price.typing)
+}
+
+fn moves(draft: Draft) -> List<Move> {
+  var found = List<Move>()
+  for index, change in draft.changes {
+    if not draft.can_move(index) { continue }
+    if change is not none { found.push(:restore(index)) }
+    if draft.is_duplicated(index) { found.push(:renumber(index)) }
+
+    // A console may have hundreds of peers, and one of each subnet stands for the rest.
+    own = draft.current(index)
+    var subnets = Set<(u32, Int)>()
+    for peer in draft.peers(index) {
+      target = draft.settings(peer).first() else continue
+      if draft.reaches(own, peer) or not target.is_usable() { continue }
+      if not subnets.add((target.network(), target.prefix)) { continue }
+      found.push(:join(index, peer))
+      if draft.can_move(peer) { found.push(:meet(index, peer)) }
+    }
+  }
+
+  found
+}
+
+// Makes the move as a trial, and returns its price if it's safe and it helps.
+fn attempt(edit draft: Draft, move: Move) -> Price? {
+  score_before = draft.score
+  match move {
+    :join(device, anchor) => {
+      if draft.reaches(draft.current(device), anchor) { return none }
+      lead(edit draft, device, try fit_to(draft, device, anchor))
+    }
+    :meet(device, peer) => {
+      if draft.reaches(draft.current(device), peer) { return none }
+      lead(edit draft, device, try widen_to(draft, device, peer))
+      if draft.can_move(peer) { lead(edit draft, peer, try fit_to(draft, peer, device)) }
+    }
+    :renumber(device) => {
+      if not draft.is_duplicated(device) { return none }
+      lead(edit draft, device, try renumber(draft, device))
+    }
+    :restore(device) => restore(edit draft, device)
+  }
+
+  if draft.score < score_before and draft.is_trial_safe() {
+    price_of(draft.score.minus(score_before))
+  } else {
+    none
+  }
+}
+
+fn price_of(difference: Score) -> Price {
+  mended = F64(max(-difference.problems, 1))
+  Price { effort: F64(difference.effort) / mended, typing: F64(difference.typing) / mended }
+}
+
+// If the device's own address is a duplicate, the other holder gives it up instead.
+fn restore(edit draft: Draft, device: Size) {
+  lead(edit draft, device, draft.original(device))
+  if not draft.is_duplicated(device) { return }
+  twin = draft.twins(device).first_where(twin => draft.can_move(twin) and draft.is_duplicated(twin))
+    else return
+  if renumber(draft, twin) is some(setting) { lead(edit draft, twin, setting) }
+}
+
+// Moves a device, and then each device that would otherwise be cut off from one that has moved.
+fn lead(edit draft: Draft, device: Size, setting: Setting) {
+  var stranded = Deque<(Size, Size)>()
+  move_and_list_stranded(edit draft, device, setting, edit stranded)
+  while stranded.pop_front() is some((follower, leader)) {
+    if draft.can_move(follower) and fit_to(draft, follower, leader) is some(fitted) {
+      move_and_list_stranded(edit draft, follower, fitted, edit stranded)
+    }
+  }
+}
+
+fn move_and_list_stranded(
+  edit draft: Draft,
+  device: Size,
+  setting: Setting,
+  edit stranded: Deque<(Size, Size)>,
+) {
+  former = draft.current(device)
+  draft.move(device, setting)
+  for peer in draft.peers(device) {
+    if draft.reaches(former, peer) and not draft.reaches(setting, peer) {
+      stranded.push_back((peer, device))
+    }
+  }
+}

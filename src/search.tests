@@ -1,0 +1,86 @@
+import ./fixtures { rig_of }
+
+// The suggested changes, such as "d1 10.0.0.2/8".
+fn changes_for(devices: [Str], links: [(Size, Size)]) -> List<Text> {
+  var lines = List<Text>()
+  for index, change in suggest(rig_of(devices, links)).changes {
+    if change is some(setting) { lines.push("d{index} {setting}") }
+  }
+
+  lines
+}
+
+// A console with a connection to each of the other devices.
+fn changes_for_star(devices: [Str]) -> List<Text> {
+  changes_for(devices, List.filled_by(devices.size - 1, index => (0, index + 1)))
+}
+
+expect changes_for([], []).is_empty()
+expect changes_for_star(["10.0.0.1/8", "10.0.0.2/24"]).is_empty()
+
+test "a one-way pair is mended by a mask, unless that takes a ladder" {
+  expect changes_for_star(["10.0.0.1/16", "10.0.1.2/24"]) == ["d1 10.0.1.2/16"]
+  expect changes_for_star(["10.0.0.1/16", "10.0.1.2/24 ladder"]) == ["d0 10.0.1.1/24"]
+  expect changes_for_star(["10.0.0.1/16 locked", "10.0.1.2/24 ladder"]) == ["d1 10.0.1.2/16"]
+}
+
+test "nothing is suggested where no setting can help" {
+  expect changes_for_star(["10.0.0.1/8 locked", "2.0.0.2/8 locked"]).is_empty()
+  expect changes_for_star(["10.0.0.1/8", "2.0.0.2/8 @pit"]).is_empty()
+  expect changes_for_star(["10.0.0.1/8", each("010.0.0.2/8", "10.2/8", "DHCP/8")]).is_empty()
+}
+
+test "the touring rig follows its console to the house's subnet" {
+  expect changes_for_star(["2.0.0.1/8", "2.0.0.2/8", "2.0.0.3/8 ladder", "10.1.1.9/16 locked"])
+    == ["d0 10.1.1.1/16", "d1 10.1.1.2/16", "d2 10.1.1.3/16"]
+}
+
+test "a working connection isn't given up, even to gain two" {
+  expect changes_for_star([
+    "2.0.0.1/8", "2.0.0.2/8 locked", "10.0.0.3/8 locked", "10.0.0.4/8 locked",
+  ]).is_empty()
+}
+
+test "nor is one that may be working" {
+  doubtful = each("010.0.0.2/8", "DHCP/8")
+  expect changes_for_star(["8.0.0.1/8", doubtful, "2.0.0.3/8 locked"]).is_empty()
+}
+
+test "of two locked subnets, the console joins the one where it's needed more" {
+  devices = ["2.0.0.1/8", "11.0.0.2/8 locked", "10.0.0.3/8 locked", "10.0.0.4/8 locked"]
+  expect changes_for_star(devices) == ["d0 10.0.0.1/8"]
+}
+
+test "four changes on the floor beat a ladder, and six don't" {
+  floor = ["2.0.0.2/8", "2.0.0.3/8", "2.0.0.4/8"]
+  expect changes_for_star(["2.0.0.1/8", "10.0.0.9/8 ladder", floor[0], floor[1], floor[2]]).size
+    == 4
+  more = ["2.0.0.1/8", "10.0.0.9/8 ladder", floor[0], floor[1], floor[2], "2.0.0.5/8", "2.0.0.6/8"]
+  expect changes_for_star(more) == ["d1 2.0.0.9/8"]
+}
+
+test "an early change is taken back if a later one makes it needless" {
+  expect changes_for_star([
+    "2.0.0.1/8", "2.0.0.2/8", "2.0.0.3/8", "10.0.0.4/8", "10.0.0.5/8 locked",
+  ]) == ["d0 10.0.0.1/8", "d1 10.0.0.2/8", "d2 10.0.0.3/8"]
+}
+
+test "two ends that are each tied to a locked subnet both widen their masks" {
+  devices = ["10.0.1.1/24", "10.0.2.1/24", "10.0.1.2/24 locked", "10.0.2.2/24 locked"]
+  expect changes_for(devices, [(0, 1), (0, 2), (1, 3)]) == ["d0 10.0.1.1/16", "d1 10.0.2.1/16"]
+}
+
+test "of two duplicates, the easier one to reach is renumbered" {
+  harder = each("10.0.0.1/8 ladder", "10.0.0.1/8 locked")
+  expect changes_for([harder, "10.0.0.1/8", "10.0.0.2/8 @pit"], []) == ["d1 10.0.0.3/8"]
+  expect changes_for(["10.0.0.1/8", harder], []) == ["d0 10.0.0.2/8"]
+}
+
+test "a duplicate that has to be visited anyway is the one renumbered" {
+  devices = ["10.0.1.5/24 ladder", "10.0.0.1/16 locked", "10.0.1.5/24"]
+  expect changes_for(devices, [(0, 1)]) == ["d0 10.0.1.6/16"]
+}
+
+test "a device that was never set up gets an address" {
+  expect changes_for_star(["10.0.0.1/24", "0.0.0.0/0"]) == ["d1 10.0.0.2/24"]
+}
