@@ -3,6 +3,7 @@ import cli
 import io
 import system
 import ./report { Report }
+import ./search
 import ./sheets { Sheet }
 
 // Predicts which lighting devices can talk to each other. Each SHEET is a CSV file with the columns
@@ -26,7 +27,7 @@ fn main() -> u8 {
   options = cli.read<Options>("loadin") catch e { return cli.report(e) }
   texts = read_sheets(options.sheets) catch e { return report_error(2, "{e.unquoted()}") }
   rig = sheets.load(texts) catch mistake { return report_error(2, mistake.text()) }
-  report = Report.of(rig)
+  report = Report.of(search.suggest(rig))
   io.with_stdout(add => add(report.text)) catch e {
     return report_error(3, "the report is incomplete: {e.text()}")
   }

@@ -30,7 +30,11 @@ test "a one-way pair exits with 1" with scenarios {
     One-way pairs
       Desk (10.0.0.1/8) sees Node (10.0.1.2/24), which doesn't see it back.
 
+    Suggested changes: make all of them, since some work only together
+      Desk (floor): change the address from 10.0.0.1 to 10.0.1.1, and the mask from 255.0.0.0 to 255.255.255.0.
+
     As written: 0 queries, 0 duplicates, 0 of 1 required connection passing.
+    After 1 change: 0 queries, 0 duplicates, 1 of 1 required connection passing.
 
     """
   with_sheets(() => {

@@ -1,35 +1,59 @@
 // Puts what was found into words for the crew.
 import printf
 import ./devices { Device, Entry }
+import ./plans { Plan }
 import ./readings { dotted }
 import ./rig { Duplicate, Link, Rig, Verdict, certain_sight, sight }
+import ./subnets { Setting, mask_of }
 
 pub data Report { text: Text, is_clear: Bool }
 
-pub fn Report.of(rig: Rig) -> Report {
-  verdicts = rig.links.map(link => rig.verdict(link))
-  queries = rig.devices.flat_map(device => queries_on(device))
-  duplicates = rig.duplicates().map(duplicate => describe_duplicate(rig, duplicate))
-  passing = verdicts.count(verdict => verdict is :passes)
-  totals = [
-    queries.size.with_noun("query", "queries"),
-    duplicates.size.with_noun("duplicate"),
-    "{passing} of {rig.links.size.with_noun("required connection")} passing",
-  ]
-
+pub fn Report.of(plan: Plan) -> Report {
+  found = Findings.of(plan.rig)
+  left = Findings.of(plan.after())
+  changes = describe_changes(plan)
   sections = [
-    connections(rig, verdicts, :passing),
-    section("Queries: check each on its panel, and write it out with no padding", queries),
-    section("Duplicates", duplicates),
-    connections(rig, verdicts, :one_way),
-    connections(rig, verdicts, :failing),
-    connections(rig, verdicts, :waiting),
+    connections(plan.rig, found.verdicts, :passing),
+    section("Queries: check each on its panel, and write it out with no padding", found.queries),
+    section("Duplicates", found.duplicates),
+    connections(plan.rig, found.verdicts, :one_way),
+    connections(plan.rig, found.verdicts, :failing),
+    connections(plan.rig, found.verdicts, :waiting),
+    section("Suggested changes: make all of them, since some work only together", changes),
+    section("Left to sort out", describe_leftovers(plan.after(), left.verdicts)),
   ]
 
-  Report {
-    text: "{sections.join("")}As written: {totals.join(", ")}.\n",
-    is_clear: queries.is_empty() and duplicates.is_empty() and passing == rig.links.size,
+  var text = "{sections.join("")}As written: {found.totals()}.\n"
+  if not changes.is_empty() {
+    text.add("After {changes.size.with_noun("change")}: {left.totals()}.\n")
   }
+
+  Report { text, is_clear: found.is_clear() }
+}
+
+type Findings { queries: List<Text>, duplicates: List<Text>, verdicts: List<Verdict> }
+
+fn Findings.of(rig: Rig) -> Findings {
+  Findings {
+    queries: rig.devices.flat_map(device => queries_on(device)),
+    duplicates: rig.duplicates().map(duplicate => describe_duplicate(rig, duplicate)),
+    verdicts: rig.links.map(link => rig.verdict(link)),
+  }
+}
+
+fn Findings.is_clear(self) -> Bool {
+  @queries.is_empty() and @duplicates.is_empty() and @verdicts.all(verdict => verdict is :passes)
+}
+
+fn Findings.totals(self) -> Text {
+  passing = @verdicts.count(verdict => verdict is :passes)
+  totals = [
+    @queries.size.with_noun("query", "queries"),
+    @duplicates.size.with_noun("duplicate"),
+    "{passing.with_commas()} of {@verdicts.size.with_noun("required connection")} passing",
+  ]
+
+  totals.join(", ")
 }
 
 // The lines hold text from the sheets, which mustn't be able to control the terminal.
@@ -144,4 +168,63 @@ fn why_unsure(first: Device, second: Device) -> Text {
   }
 
   "they see each other only {working.join(", or ")}"
+}
+
+// Those on the floor come first, so that the ladder has to be fetched only once.
+fn describe_changes(plan: Plan) -> List<Text> {
+  var on_floor = List<Text>(), up_ladder = List<Text>()
+  for index, device in plan.rig.devices {
+    setting = plan.changes[index] else continue
+    edit lines = if device.needs_ladder { up_ladder } else { on_floor }
+    lines.push(describe_change(device, setting))
+  }
+
+  on_floor + up_ladder
+}
+
+fn describe_change(device: Device, setting: Setting) -> Text {
+  var steps = List<Text>()
+  if device.address.reading.only() != setting.address {
+    steps.push("address from {device.address.written} to {dotted(setting.address)}")
+  }
+
+  if device.prefix() != setting.prefix {
+    steps.push("mask from {device.mask.written} to {dotted(mask_of(setting.prefix))}")
+  }
+
+  place = if device.needs_ladder { "ladder" } else { "floor" }
+  "{device.name} ({place}): change the {steps.join(", and the ")}."
+}
+
+// What's still wrong once the changes are made, and what might be done about it.
+fn describe_leftovers(after: Rig, verdicts: [Verdict]) -> List<Text> {
+  var lines = List<Text>()
+  for duplicate in after.duplicates() {
+    remedy = remedy_for(duplicate.holders.map(index => after.devices[index]))
+    lines.push("{describe_duplicate(after, duplicate)}: {remedy}.")
+  }
+
+  for index, link in after.links {
+    first = after.devices[link.first]
+    second = after.devices[link.second]
+    remedy: Text = match verdicts[index] {
+      :passes => continue
+      :separate_runs => "they need a cable between {first.run} and {second.run}"
+      :duplicate => "sort out the duplicate address"
+      :unsure => answer_the_query
+      :one_way | :neither_way => remedy_for([first, second])
+    }
+
+    lines.push("{first.name} and {second.name}: {remedy}.")
+  }
+
+  lines
+}
+
+const answer_the_query = "answer the query, and check again"
+
+fn remedy_for(devices: [Device]) -> Text {
+  if devices.any(device => device.setting() is none) { return answer_the_query }
+  if devices.all(device => device.is_locked) { return "each is locked, so ask the house" }
+  "no change was found that's safe for the other connections"
 }

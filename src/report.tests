@@ -1,4 +1,7 @@
 import ./fixtures { device, rig_of }
+import ./search
+
+fn report_on(rig: Rig) -> Report { Report.of(search.suggest(rig)) }
 
 table Doubt    | device: Str            | query: Str {
   two_readings | "010.0.0.1/8"          | `the address "010.0.0.1" could be 10.0.0.1 or, as inet_aton reads it, 8.0.0.1. inet_pton refuses it.`
@@ -35,13 +38,43 @@ test "a connection that doesn't pass says why" {
 }
 
 test "a query or a duplicate needs attention, even with no connection" {
-  expect not Report.of(rig_of(["10.0.0.001/8"], [])).is_clear
-  report = Report.of(rig_of(["10.0.0.8/8", "10.0.0.010/8"], []))
+  expect not report_on(rig_of(["10.0.0.001/8"], [])).is_clear
+  report = report_on(rig_of(["10.0.0.8/8", "10.0.0.010/8"], []))
   expect report.text.contains("Duplicates\n  10.0.0.8 on stage: d0, possibly d1\n")
-  expect not Report.of(rig_of(["10.0.0.1/8", "10.0.0.1/8"], [])).is_clear
+  expect not report_on(rig_of(["10.0.0.1/8", "10.0.0.1/8"], [])).is_clear
 }
 
 test "a sheet can't control the terminal" {
   rig = Rig { devices: [device("DHCP/8", "\x1b[2J\nNode")], links: [] }
-  expect Report.of(rig).text.contains("  \u{fffd}[2J\u{fffd}Node: ")
+  expect report_on(rig).text.contains("  \u{fffd}[2J\u{fffd}Node: ")
+}
+
+test "changes on the floor are listed first" {
+  rig = rig_of(["10.0.0.1/16 locked", "10.0.1.2/24 ladder", "2.0.0.3/255.0.0.0"], [(0, 1), (0, 2)])
+  expect describe_changes(search.suggest(rig)) == [
+    "d2 (floor): change the address from 2.0.0.3 to 10.0.0.3, and the mask from 255.0.0.0 to 255.255.0.0.",
+    "d1 (ladder): change the mask from 24 to 255.255.0.0.",
+  ]
+}
+
+table Leftover | first: Str           | second: Str        | remedy: Str {
+  runs         | "10.0.0.1/8"         | "10.0.0.2/8 @pit"  | "they need a cable between stage and pit"
+  locked       | "10.0.0.1/8 locked"  | "2.0.0.2/8 locked" | "each is locked, so ask the house"
+  query        | "10.0.0.1/8"         | "010.0.0.2/8"      | "answer the query, and check again"
+  no_room      | "10.0.0.1/32 locked" | "2.0.0.2/8"        | "no change was found that's safe for the other connections"
+}
+
+test "what the changes don't mend is listed, with what to do" {
+  leftover = each(Leftover.all)
+  text = report_on(rig_of([leftover.first, leftover.second], [(0, 1)])).text
+  expect text.contains("Left to sort out\n  d0 and d1: {leftover.remedy}.\n\n")
+}
+
+test "so is a duplicate between locked devices" {
+  text = report_on(rig_of(["10.0.0.1/8 locked", "10.0.0.1/8 locked"], [(0, 1)])).text
+  expect text.contains("""
+    Left to sort out
+      10.0.0.1 on stage: d0, d1: each is locked, so ask the house.
+      d0 and d1: sort out the duplicate address.
+    """)
 }
