@@ -1,6 +1,6 @@
 // Chooses a new setting for one device in a draft.
 import ./drafts { Draft }
-import ./subnets { Prefix, Setting, mask_of }
+import ./subnets { Prefix, Setting, is_assignable, mask_of }
 
 // The masks that a crew expects to see, from the narrowest. Nothing wider is ever introduced.
 const usual_prefixes: List<Prefix> = [24, 16, 8]
@@ -67,29 +67,39 @@ pub fn widen_to(draft: Draft, index: Size, peer: Size) -> Setting? {
     .first_where(wide => wide.prefix < own.prefix and wide.sees(address))
 }
 
-// Returns the device's setting with a free address, seen by every peer that sees the present one.
+// Returns a setting with a free address, which is seen by every peer that sees the present one. The
+// mask is widened only if the device's own subnet is full.
 pub fn renumber(draft: Draft, index: Size) -> Setting? {
   own = draft.current(index)
-  var prefix = max(own.prefix, widest_prefix)
+  var narrowest = widest_prefix
   for peer in draft.peers(index) {
     for setting in draft.settings(peer) {
-      if setting.sees(own.address) { prefix = max(prefix, setting.prefix) }
+      if setting.sees(own.address) { narrowest = max(narrowest, setting.prefix) }
     }
   }
 
-  Setting { ..own, address: try free_address(draft, Setting { ..own, prefix }, own.address) }
+  for option in with_prefixes(own.address, [own.prefix]) {
+    subnet = Setting { ..own, prefix: max(option.prefix, narrowest) }
+    if option.prefix <= own.prefix and free_address(draft, subnet, own.address) is some(address) {
+      return Setting { ..option, address }
+    }
+  }
+
+  none
 }
 
 // Looks upward from the neighbor's first three numbers and the device's own last one, which crews
 // often use as a unit's number. An address that ends in 0 or 255 is skipped even where it's legal.
 fn free_address(draft: Draft, neighbor: Setting, own: u32) -> u32? {
-  if not neighbor.is_usable() { return none }
+  if not is_assignable(neighbor.address) { return none }
   start = (neighbor.address & 0xffff_ff00) | (own & 0xff)
   host_mask = ~mask_of(neighbor.prefix)
   for step in 0..=host_mask {
     // This wraps around to the start of the subnet.
     address = neighbor.network() | ((start +% step) & host_mask)
-    if (address & 0xff) is 1..=254 and not draft.is_taken(address) and neighbor.sees(address) {
+    if (address & 0xff) is 1..=254
+        and not draft.is_taken(address)
+        and not neighbor.reserves(address) {
       return address
     }
   }

@@ -39,3 +39,8 @@ expect shown(widen_to(star(["10.1.0.1/24", "11.1.0.1/24"]), 0, 1)) == "none"
 test "a renumbered device stays within its narrowest peer's subnet" {
   expect shown(renumber(star(["10.0.0.254/8", "10.0.0.1/24"]), 0)) == "10.0.0.2/8"
 }
+
+test "a renumbered device leaves a full subnet, or a reserved address" {
+  expect shown(renumber(star(["10.0.0.2/30", "10.0.0.1/8"]), 0)) == "10.0.0.3/24"
+  expect shown(renumber(star(["10.0.0.255/24", "10.0.0.1/24"]), 0)) == "10.0.0.2/24"
+}

@@ -1,5 +1,5 @@
 // Looks for a short list of changes. Finding the very shortest is as hard as a vertex cover, so
-// this keeps making the move that mends a problem for the least effort, until no move helps.
+// this keeps making the best move that it can see, until no move helps.
 import ./drafts { Draft, Score }
 import ./fitting { fit_to, renumber, widen_to }
 import ./plans { Plan }
@@ -13,32 +13,47 @@ type Move =
   | renumber(Size)                    // give up a duplicate address
   | restore(Size)                     // take back a change, which later ones may have made needless
 
-// What a move costs for each problem that it mends. It's negative if the move saves effort.
-data Price { effort: F64, typing: F64 }
+// Each of these finds plans that the other misses. Cheap moves can add up to more than one that
+// mends the same problems at once, and a big move can cost more than several cheap ones.
+type Strategy = cheapest_first | biggest_first
+
+// Moves are ordered by rank, and then by what they cost for each problem that they mend. That's
+// negative if the move saves effort.
+data Price { rank: Int, effort: F64, typing: F64 }
 
 type Offer { move: Move, price: Price }
 
 pub fn suggest(rig: Rig) -> Plan {
   claim result.rig == rig
 
-  var draft = Draft(rig)
-  while improve(edit draft) {}
-  Plan.checked(rig, draft.changes) else panic("the search keeps only safe trials")
+  cheap = search_by(rig, :cheapest_first)
+  big = search_by(rig, :biggest_first)
+  best = if big.score < cheap.score { big } else { cheap }
+  Plan.checked(rig, best.changes) else panic("the search keeps only safe trials")
 }
 
-// Makes the moves that help, cheapest first, and returns false if there were none. Each lowers the
+fn search_by(rig: Rig, strategy: Strategy) -> Draft {
+  var draft = Draft(rig)
+  while improve(edit draft, strategy) {}
+  draft
+}
+
+// Makes the moves that help, best first, and returns false if there were none. Each lowers the
 // score, so the search ends.
-fn improve(edit draft: Draft) -> Bool {
+fn improve(edit draft: Draft, strategy: Strategy) -> Bool {
   score_before = draft.score
   var offers = Heap<Offer>()
   for move in moves(draft) {
-    if attempt(edit draft, move) is some(price) { offers.push(Offer { move, price }, is_cheaper) }
+    if attempt(edit draft, move, strategy) is some(price) {
+      offers.push(Offer { move, price }, is_cheaper)
+    }
+
     draft.undo_trial()
   }
 
   // The moves made since an offer was priced may have raised its price, and then it waits its turn.
   while offers.pop(is_cheaper) is some(offer) {
-    if attempt(edit draft, offer.move) is some(price) {
+    if attempt(edit draft, offer.move, strategy) is some(price) {
       repriced = Offer { ..offer, price }
       if is_cheaper(offer, repriced) {
         offers.push(repriced, is_cheaper)
@@ -54,8 +69,7 @@ fn improve(edit draft: Draft) -> Bool {
 }
 
 fn is_cheaper(a: Offer, b: Offer) -> Bool {
-  a.price.effort < b.price.effort
-    or (a.price.effort == b.price.effort and a.price.typing < b.price.typing)
+  (a.price.rank, a.price.effort, a.price.typing) < (b.price.rank, b.price.effort, b.price.typing)
 }
 
 fn moves(draft: Draft) -> List<Move> {
@@ -81,7 +95,7 @@ fn moves(draft: Draft) -> List<Move> {
 }
 
 // Makes the move as a trial, and returns its price if it's safe and it helps.
-fn attempt(edit draft: Draft, move: Move) -> Price? {
+fn attempt(edit draft: Draft, move: Move, strategy: Strategy) -> Price? {
   score_before = draft.score
   match move {
     :join(device, anchor) => {
@@ -101,15 +115,19 @@ fn attempt(edit draft: Draft, move: Move) -> Price? {
   }
 
   if draft.score < score_before and draft.is_trial_safe() {
-    price_of(draft.score.minus(score_before))
+    price_of(draft.score.minus(score_before), strategy)
   } else {
     none
   }
 }
 
-fn price_of(difference: Score) -> Price {
+fn price_of(difference: Score, strategy: Strategy) -> Price {
   mended = F64(max(-difference.problems, 1))
-  Price { effort: F64(difference.effort) / mended, typing: F64(difference.typing) / mended }
+  Price {
+    rank: if strategy is :biggest_first { difference.problems } else { 0 },
+    effort: F64(difference.effort) / mended,
+    typing: F64(difference.typing) / mended,
+  }
 }
 
 // If the device's own address is a duplicate, the other holder gives it up instead.

@@ -84,3 +84,34 @@ test "a duplicate that has to be visited anyway is the one renumbered" {
 test "a device that was never set up gets an address" {
   expect changes_for_star(["10.0.0.1/24", "0.0.0.0/0"]) == ["d1 10.0.0.2/24"]
 }
+
+test "one change is found where two cheaper moves would cost more" {
+  devices = ["10.1.1.3/24 ladder", "10.1.0.3/16 ladder", "10.0.0.1/8"]
+  expect changes_for(devices, [(0, 1), (1, 2)]) == ["d1 10.1.1.4/8"]
+}
+
+// These are the odd entries that the model leaves out.
+table Odd    | text: Str {
+  wide       | "10.0.0.1/0"
+  narrow     | "10.0.0.2/24"
+  pair       | "10.0.0.0/31"
+  partner    | "10.0.0.1/31"
+  alone      | "10.0.0.3/32"
+  other      | "2.0.0.1/8"
+  unset      | "0.0.0.0/0"
+  highest    | "255.255.255.255/32"
+  padded     | "010.0.0.1/8"
+  shortened  | "10.2/8"
+  no_mask    | "10.0.0.2/"
+  unreadable | "DHCP/8"
+}
+
+test "any rig gets a plan that passes the check" (rows: List<(Odd, Bool, u8)>) {
+  var texts = List<Text>(), links = List<(Size, Size)>()
+  for index, (odd, is_locked, peer) in rows {
+    texts.push(if is_locked { "{odd.text} locked" } else { odd.text })
+    if index > 0 { links.push((index, Int(peer) % index)) }
+  }
+
+  expect suggest(rig_of(texts.map(text => text[..]), links)).changes.size == rows.size
+}
