@@ -31,6 +31,13 @@ pub fn Device.prefix(self) -> Prefix? { prefix_of(try @mask.reading.only()) }
 // Every setting that the device may have. It's empty if the sheet doesn't tell, and the device may
 // then have any.
 pub fn Device.settings(self) -> List<Setting> {
+  // No reading of the address is left out, and each has the sheet's mask.
+  claim if not result.is_empty() {
+    result.map(setting => setting.address) == @address.reading.candidates()
+  }
+
+  claim every setting in result { @mask.reading.only() == mask_of(setting.prefix) }
+
   prefix = @prefix() else return []
   if not @address.reading.is_known() { return [] }
   @address.reading.candidates().map(address => Setting { address, prefix })

@@ -15,6 +15,8 @@ pub fn mask_of(prefix: Prefix) -> u32 { u32((1 << 32) - (1 << (32 - prefix))) }
 
 // Returns none for a mask that has a gap in its ones, since devices differ on what that means.
 pub fn prefix_of(mask: u32) -> Prefix? {
+  claim if result is some(prefix) { mask_of(prefix) == mask }
+
   for prefix in 0..=32 {
     if mask_of(prefix) == mask { return prefix }
   }
@@ -55,6 +57,10 @@ pub fn Setting.sees(self, address: u32) -> Bool {
 }
 
 pub fn see_each_other(first: Setting, second: Setting) -> Bool {
+  claim if result {
+    is_local(first, second.address) and is_local(second, first.address)
+  }
+
   first.sees(second.address) and second.sees(first.address)
 }
 
