@@ -19,11 +19,11 @@
 - A padded address may mean its decimal number or inet_aton's octal one. Its connections pass if they work under both.
 - An address that's shortened, hexadecimal, blank or unreadable could be anything, so its connections wait on the query. inet_aton's reading of it still counts as a possible duplicate.
 - Masks are queried as addresses are. One that's shortened, has two readings or has a gap in its ones is unknown.
-- A device whose address or mask is in doubt isn't changed. If it's wholly unknown, its peers on the same run may only have their masks widened.
+- A device whose address or mask is in doubt isn't changed. If either could be anything, its peers on the same run may only have their masks widened.
 - A subnet's first and last addresses can't be a device's, except in a /31. Nor can 0.x.x.x, 127.x.x.x, or 224.0.0.0 and above. Such an address shows up only through its required connections.
 - The same address on two separate runs isn't a duplicate.
 - Mending more problems comes first, then less effort, and then changing a mask rather than an address.
-- A suggested address is on no sheet, on any run, and doesn't end in 0 or 255. It keeps the device's last number if that's free.
+- A suggested address is on no sheet, on any run, and doesn't end in 0 or 255. It keeps the device's last number if that's free and fits the subnet.
 - No mask is widened past 255.0.0.0.
 - Names, runs and headings match whatever their case and outer spaces. `y` and `n` do for `yes` and `no`, and a blank doesn't.
 - A connection to a name that's on no sheet, or from a device to itself, stops the check with 2.
