@@ -91,6 +91,12 @@ pub fn may_change(device: Device) -> Bool { not device.is_locked and device.sett
 
 fn is_free(rig: Rig, changes: [Setting?], index: Size, address: u32) -> Bool {
   require changes.size == rig.devices.size
+  claim if result {
+    every other, device in rig.devices {
+      not device.address.reading.candidates().has(address)
+        and (other == index or changes[other]?.address != address)
+    }
+  }
 
   for other, device in rig.devices {
     if device.address.reading.may_be(address) { return false }
