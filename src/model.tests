@@ -1,18 +1,26 @@
 // Compares the program with a plain model, on many small rigs. The model is written from the spec,
 // and uses neither glibc nor the program's arithmetic.
 import random
-import ./fixtures { device }
+import ./devices { Device, Entry }
 import ./plans { Plan }
 import ./rig { Link, Rig }
 import ./search
 
-// An address as it's written, and the ones that the device might really have.
-data Spelling { text: Text, meanings: List<Int> }
-data Unit { address: Spelling, prefix: Int, run: Text, needs_ladder: Bool, is_locked: Bool }
+// An address as it's written, and the ones that it may be read as. If it could be anything, the
+// guesses stand for all the rest.
+data Spelling { text: Text, meanings: List<Int>, guesses: List<Int> = [] }
+
+// A mask as it's written, and the lengths that the device might really have.
+data Mask { text: Text, prefixes: List<Int> }
+
+data Unit { address: Spelling, mask: Mask, run: Text, needs_ladder: Bool, is_locked: Bool }
 data Model { units: List<Unit>, needs: List<(Size, Size)> }
 
-// What a device really has.
-data Actual { address: Int, prefix: Int }
+// What a device really has. No sheet shows a guessed address, so nothing can tell that it clashes.
+data Actual { address: Int, prefix: Int, is_guessed: Bool = false }
+
+// The usual rigs have only addresses that are plain or padded, and everyday masks.
+type Mix = usual | odd
 
 fn number(a: Int, b: Int, c: Int, d: Int) -> Int { ((a * 256 + b) * 256 + c) * 256 + d }
 
@@ -34,17 +42,74 @@ fn random_spelling(edit rng: random.Rng) -> Spelling {
   Spelling { text, meanings }
 }
 
-fn random_model(seed: Int, max_units: Int) -> Model {
-  var rng = random.new(u64(seed)), model = Model { units: [], needs: [] }
+fn odd_spelling(edit rng: random.Rng) -> Spelling {
+  c = pick(edit rng, [0, 0, 1])
+  d = pick(edit rng, [0, 1, 2, 3, 8, 10])
+  address = number(10, 0, c, d)
+
+  // The device may be anywhere near the others, or may never have been set up.
+  guesses = [random_spelling(edit rng).meanings[0], 0]
+  match rng.below(12) {
+    0 => Spelling { text: "10.{c * 256 + d}", meanings: [address], guesses }
+    1 => Spelling { text: "{address}", meanings: [address], guesses }
+    2 => Spelling { text: "0xa.0.{c}.0x{d.hex(2)}", meanings: [address], guesses }
+    3 => Spelling { text: "", meanings: [], guesses }
+    4 => Spelling { text: "DHCP", meanings: [], guesses }
+    5 => Spelling { text: "10.0.{c}.256", meanings: [], guesses }
+    6 => Spelling { text: "10.0.{c}.008", meanings: [number(10, 0, c, 8)] }
+    7 => plain_spelling(pick(edit rng, [0, number(255, 255, 255, 255)]))
+    8 | 9 => plain_spelling(number(pick(edit rng, [0, 1, 126, 127, 128, 223, 224]), 0, 0, d))
+    else => plain_spelling(address)
+  }
+}
+
+fn plain_spelling(address: Int) -> Spelling {
+  Spelling { text: written_out(address), meanings: [address] }
+}
+
+fn written_out(address: Int, digits: Int = 1) -> Text {
+  [3, 2, 1, 0].map(place => (address / 256.pow(place) % 256).zero_pad(digits)).join(".")
+}
+
+fn ones(prefix: Int) -> Int { 2.pow(32) - 2.pow(32 - prefix) }
+
+fn usual_mask(edit rng: random.Rng) -> Mask {
+  prefix = pick(edit rng, [8, 8, 16, 16, 24, 24, 30])
+  Mask { text: "{prefix}", prefixes: [prefix] }
+}
+
+// Blank, too long, with a gap, shortened, hexadecimal, and with two readings.
+const unknown_masks: List<Text> = [
+  "", "33", "255.0.255.0", "255.255.0", "0xffffff00", "255.255.255.0200",
+]
+
+fn odd_mask(edit rng: random.Rng) -> Mask {
+  prefix = pick(edit rng, [0, 1, 8, 16, 23, 24, 30, 31, 31, 31, 32])
+  match rng.below(5) {
+    0 => Mask { text: unknown_masks[rng.below(unknown_masks.size)], prefixes: [0, prefix, 32] }
+    1 => Mask { text: written_out(ones(prefix), digits: 3), prefixes: [prefix] }
+    2 => Mask { text: "/{prefix}", prefixes: [prefix] }
+    else => Mask { text: written_out(ones(prefix)), prefixes: [prefix] }
+  }
+}
+
+fn random_model(seed: Int, max_units: Int, mix: Mix) -> Model {
+  var rng = random.new(u64(seed)), model = Model { units: [], needs: [] }, world_count = 1
   for index in 0..2 + rng.below(max_units - 1) {
-    model.units.push(Unit {
-      address: random_spelling(edit rng),
-      prefix: pick(edit rng, [8, 8, 16, 16, 24, 24, 30]),
+    // Each doubt multiplies the worlds that a test has to go through.
+    may_be_odd = mix is :odd and world_count <= 12
+    is_address_odd = may_be_odd and rng.below(2) == 0
+    is_mask_odd = may_be_odd and rng.below(2) == 0
+    unit = Unit {
+      address: if is_address_odd { odd_spelling(edit rng) } else { random_spelling(edit rng) },
+      mask: if is_mask_odd { odd_mask(edit rng) } else { usual_mask(edit rng) },
       run: if rng.below(8) == 0 { "pit" } else { "stage" },
       needs_ladder: rng.below(3) == 0,
       is_locked: rng.below(4) == 0,
-    })
+    }
 
+    world_count *= unit.actuals().size
+    model.units.push(unit)
     for earlier in 0..index {
       if rng.below(index + 1) < 2 { model.needs.push((earlier, index)) }
     }
@@ -54,32 +119,48 @@ fn random_model(seed: Int, max_units: Int) -> Model {
 }
 
 fn Model.rig(self) -> Rig {
-  devices = @units.map(unit => {
-    ladder = if unit.needs_ladder { " ladder" } else { "" }
-    locked = if unit.is_locked { " locked" } else { "" }
-    device("{unit.address.text}/{unit.prefix} @{unit.run}{ladder}{locked}")
+  devices = @units.map(unit => Device {
+    name: "device",
+    address: Entry.of_address(unit.address.text),
+    mask: Entry.of_mask(unit.mask.text),
+    run: unit.run,
+    needs_ladder: unit.needs_ladder,
+    is_locked: unit.is_locked,
   })
 
   Rig { devices, links: @needs.map(((first, second)) => Link { first, second }) }
+}
+
+fn Unit.actuals(self) -> List<Actual> {
+  @mask.prefixes.flat_map(prefix => {
+    @address.meanings.map(address => Actual { address, prefix })
+      + @address.guesses.map(address => Actual { address, prefix, is_guessed: true })
+  })
 }
 
 // Every way in which the queries could be answered.
 fn Model.worlds(self) -> List<List<Actual>> {
   var worlds: List<List<Actual>> = [[]]
   for unit in @units {
-    worlds = worlds.flat_map(world => unit.address.meanings.map(address => {
-      world + [Actual { address, prefix: unit.prefix }]
-    }))
+    worlds = worlds.flat_map(world => unit.actuals().map(actual => world + [actual]))
   }
 
   worlds
 }
 
-// Both addresses lie strictly between the first and the last of the viewer's subnet.
+fn can_be_a_device(address: Int) -> Bool {
+  number(1, 0, 0, 0) <= address < number(127, 0, 0, 0)
+    or number(128, 0, 0, 0) <= address < number(224, 0, 0, 0)
+}
+
+// Both addresses lie in the viewer's subnet, and aren't its first or last if it has others.
 fn is_neighbor(viewer: Actual, other: Actual) -> Bool {
   size = 2.pow(32 - viewer.prefix)
   low = viewer.address - viewer.address % size
-  low < viewer.address < low + size - 1 and low < other.address < low + size - 1
+  margin = if size > 2 { 1 } else { 0 }
+  [viewer.address, other.address].all(address => {
+    can_be_a_device(address) and low + margin <= address < low + size - margin
+  })
 }
 
 fn Model.is_two_way(self, world: [Actual], a: Size, b: Size) -> Bool {
@@ -88,8 +169,12 @@ fn Model.is_two_way(self, world: [Actual], a: Size, b: Size) -> Bool {
     and is_neighbor(world[b], world[a])
 }
 
+fn Actual.shares_address_with(self, other: Actual) -> Bool {
+  @address == other.address and not @is_guessed and not other.is_guessed
+}
+
 fn Model.clashes(self, world: [Actual], a: Size, b: Size) -> Bool {
-  a != b and @units[a].run == @units[b].run and world[a].address == world[b].address
+  a != b and @units[a].run == @units[b].run and world[a].shares_address_with(world[b])
 }
 
 fn Model.works(self, world: [Actual], a: Size, b: Size) -> Bool {
@@ -107,9 +192,31 @@ fn with_changes(world: [Actual], plan: Plan) -> List<Actual> {
   })
 }
 
-test "a connection passes exactly when it works however the queries are answered" {
+// A later edit to the odds mustn't leave the other tests with nothing odd to look at.
+test "the odd rigs reach the edges" {
+  var reached = Set<Text>()
   for seed in 0..1000 {
-    model = random_model(seed, 7)
+    model = random_model(seed, 7, :odd)
+    world = model.worlds()[0]
+    for (a, b) in model.needs {
+      unit = model.units[a]
+      if world[a].prefix == 32 { reached.add("a /32") }
+      if not can_be_a_device(world[a].address) { reached.add("no device's address") }
+      if not model.works(world, a, b) { continue }
+      if world[a].prefix == 31 { reached.add("a working /31") }
+      if not unit.address.guesses.is_empty() { reached.add("working with an unknown address") }
+      if unit.mask.prefixes.size > 1 { reached.add("working with an unknown mask") }
+      if unit.mask.text.ends_with(".000") { reached.add("working with a padded mask") }
+    }
+  }
+
+  expect reached.size == 6
+}
+
+test "a connection passes exactly when it works however the queries are answered" {
+  mix = each(Mix.all)
+  for seed in 0..1000 {
+    model = random_model(seed, 7, mix)
     rig = model.rig()
     worlds = model.worlds()
     for index, (a, b) in model.needs {
@@ -129,8 +236,9 @@ test "a connection passes exactly when it works however the queries are answered
 }
 
 test "two devices are listed as duplicates exactly when they may clash" {
+  mix = each(Mix.all)
   for seed in 0..1000 {
-    model = random_model(seed, 7)
+    model = random_model(seed, 7, mix)
     duplicates = model.rig().duplicates()
     worlds = model.worlds()
     for a in 0..model.units.size {
@@ -143,8 +251,9 @@ test "two devices are listed as duplicates exactly when they may clash" {
 }
 
 test "the changes do no harm, however the queries are answered" {
+  mix = each(Mix.all)
   for seed in 0..2000 {
-    model = random_model(seed, 9)
+    model = random_model(seed, 9, mix)
     plan = search.suggest(model.rig())
     for before in model.worlds() {
       after = with_changes(before, plan)
@@ -156,8 +265,8 @@ test "the changes do no harm, however the queries are answered" {
       for a, unit in model.units {
         if unit.is_locked { expect after[a] == before[a] }
         if after[a].address != before[a].address {
-          expect not before.any(other => other.address == after[a].address)
-          expect after.count(other => other.address == after[a].address) == 1
+          expect not before.any(other => other.shares_address_with(after[a]))
+          expect after.count(other => other.shares_address_with(after[a])) == 1
         }
       }
     }
@@ -165,8 +274,9 @@ test "the changes do no harm, however the queries are answered" {
 }
 
 test "the outlook after the changes is what the model gives" {
+  mix = each(Mix.all)
   for seed in 0..1000 {
-    model = random_model(seed, 7)
+    model = random_model(seed, 7, mix)
     plan = search.suggest(model.rig())
     after = plan.after()
     worlds = model.worlds().map(world => with_changes(world, plan))
@@ -204,7 +314,7 @@ fn Model.best_single_change(self, world: [Actual]) -> Int? {
       )
 
     for address in free + [world[index].address] {
-      for prefix in [8, 16, 24, unit.prefix] {
+      for prefix in [8, 16, 24, world[index].prefix] {
         var changed = copy world
         changed[index] = Actual { address, prefix }
         if @problems(changed) == 0 { efforts.push(unit.effort()) }
@@ -218,7 +328,7 @@ fn Model.best_single_change(self, world: [Actual]) -> Int? {
 test "if one change would mend everything, the plan does too, for no more effort" {
   var tried = 0
   for seed in 0..2000 {
-    model = random_model(seed, 5)
+    model = random_model(seed, 5, :usual)
     [world] = model.worlds() else continue
     best = model.best_single_change(world) else continue
     plan = search.suggest(model.rig())

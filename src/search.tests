@@ -90,7 +90,7 @@ test "one change is found where two cheaper moves would cost more" {
   expect changes_for(devices, [(0, 1), (1, 2)]) == ["d1 10.1.1.4/8"]
 }
 
-// These are the odd entries that the model leaves out.
+// Entries at the edges of what a sheet can hold.
 table Odd    | text: Str {
   wide       | "10.0.0.1/0"
   narrow     | "10.0.0.2/24"
