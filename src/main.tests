@@ -1,5 +1,7 @@
 // These tests run the real main on a simulated machine.
-import server/scenarios { CommandResult, run_command }
+import server/scenarios { CommandResult, run_command, write_file }
+import ./model { Mix, random_model }
+import ./printouts
 
 const header = "name,address,mask,run,ladder,locked,needs\n"
 
@@ -52,5 +54,21 @@ test "a sheet that can't be used exits with 2" with scenarios {
     expect run_command("tour.csv lost.csv")
       == CommandResult { exit_code: 2, stderr: "loadin: lost.csv: no such file or folder\n" }
     expect run_command("").exit_code == 2
+  })
+}
+
+test "the report and the exit code are what the model gives" with scenarios {
+  mix = each(Mix.all)
+  scenarios.run(main, autostart: false, () => {
+    for seed in 0..300 {
+      model = random_model(seed, 9, mix)
+      rows = printouts.rows_of(model)
+      write_file("tour.csv", header + rows[..rows.size / 2].join(""))
+      write_file("house.csv", header + rows[rows.size / 2..].join(""))
+      result = run_command("tour.csv house.csv")
+      expect result.stderr == ""
+      expect result.exit_code == if printouts.is_all_well(model) { 0 } else { 1 }
+      printouts.expect_true_of(model, result.stdout)
+    }
   })
 }

@@ -8,19 +8,19 @@ import ./search
 
 // An address as it's written, and the ones that it may be read as. If it could be anything, the
 // guesses stand for all the rest.
-data Spelling { text: Text, meanings: List<Int>, guesses: List<Int> = [] }
+pub data Spelling { text: Text, meanings: List<Int>, guesses: List<Int> = [] }
 
 // A mask as it's written, and the lengths that the device might really have.
-data Mask { text: Text, prefixes: List<Int> }
+pub data Mask { text: Text, prefixes: List<Int> }
 
-data Unit { address: Spelling, mask: Mask, run: Text, needs_ladder: Bool, is_locked: Bool }
-data Model { units: List<Unit>, needs: List<(Size, Size)> }
+pub data Unit { address: Spelling, mask: Mask, run: Text, needs_ladder: Bool, is_locked: Bool }
+pub data Model { units: List<Unit>, needs: List<(Size, Size)> }
 
 // What a device really has. No sheet shows a guessed address, so nothing can tell that it clashes.
-data Actual { address: Int, prefix: Int, is_guessed: Bool = false }
+pub data Actual { address: Int, prefix: Int, is_guessed: Bool = false }
 
 // The usual rigs have only addresses that are plain or padded, and everyday masks.
-type Mix = usual | odd
+pub type Mix = usual | odd
 
 fn number(a: Int, b: Int, c: Int, d: Int) -> Int { ((a * 256 + b) * 256 + c) * 256 + d }
 
@@ -63,15 +63,15 @@ fn odd_spelling(edit rng: random.Rng) -> Spelling {
   }
 }
 
-fn plain_spelling(address: Int) -> Spelling {
+pub fn plain_spelling(address: Int) -> Spelling {
   Spelling { text: written_out(address), meanings: [address] }
 }
 
-fn written_out(address: Int, digits: Int = 1) -> Text {
+pub fn written_out(address: Int, digits: Int = 1) -> Text {
   [3, 2, 1, 0].map(place => (address / 256.pow(place) % 256).zero_pad(digits)).join(".")
 }
 
-fn ones(prefix: Int) -> Int { 2.pow(32) - 2.pow(32 - prefix) }
+pub fn ones(prefix: Int) -> Int { 2.pow(32) - 2.pow(32 - prefix) }
 
 fn usual_mask(edit rng: random.Rng) -> Mask {
   prefix = pick(edit rng, [8, 8, 16, 16, 24, 24, 30])
@@ -93,7 +93,7 @@ fn odd_mask(edit rng: random.Rng) -> Mask {
   }
 }
 
-fn random_model(seed: Int, max_units: Int, mix: Mix) -> Model {
+pub fn random_model(seed: Int, max_units: Int, mix: Mix) -> Model {
   var rng = random.new(u64(seed)), model = Model { units: [], needs: [] }, world_count = 1
   for index in 0..2 + rng.below(max_units - 1) {
     // Each doubt multiplies the worlds that a test has to go through.
@@ -131,7 +131,7 @@ fn Model.rig(self) -> Rig {
   Rig { devices, links: @needs.map(((first, second)) => Link { first, second }) }
 }
 
-fn Unit.actuals(self) -> List<Actual> {
+pub fn Unit.actuals(self) -> List<Actual> {
   @mask.prefixes.flat_map(prefix => {
     @address.meanings.map(address => Actual { address, prefix })
       + @address.guesses.map(address => Actual { address, prefix, is_guessed: true })
@@ -139,7 +139,7 @@ fn Unit.actuals(self) -> List<Actual> {
 }
 
 // Every way in which the queries could be answered.
-fn Model.worlds(self) -> List<List<Actual>> {
+pub fn Model.worlds(self) -> List<List<Actual>> {
   var worlds: List<List<Actual>> = [[]]
   for unit in @units {
     worlds = worlds.flat_map(world => unit.actuals().map(actual => world + [actual]))
@@ -169,6 +169,12 @@ fn Model.is_two_way(self, world: [Actual], a: Size, b: Size) -> Bool {
     and is_neighbor(world[b], world[a])
 }
 
+pub fn Model.is_one_way(self, worlds: [List<Actual>], from: Size, to: Size) -> Bool {
+  @units[from].run == @units[to].run and worlds.all(world => {
+    is_neighbor(world[from], world[to]) and not is_neighbor(world[to], world[from])
+  })
+}
+
 fn Actual.shares_address_with(self, other: Actual) -> Bool {
   @address == other.address and not @is_guessed and not other.is_guessed
 }
@@ -177,12 +183,27 @@ fn Model.clashes(self, world: [Actual], a: Size, b: Size) -> Bool {
   a != b and @units[a].run == @units[b].run and world[a].shares_address_with(world[b])
 }
 
-fn Model.works(self, world: [Actual], a: Size, b: Size) -> Bool {
+pub fn Model.works(self, world: [Actual], a: Size, b: Size) -> Bool {
   for other in 0..world.size {
     if @clashes(world, a, other) or @clashes(world, b, other) { return false }
   }
 
   @is_two_way(world, a, b)
+}
+
+pub fn Model.expect_no_harm(self, before: [Actual], after: [Actual]) {
+  for (a, b) in @needs {
+    if @is_two_way(before, a, b) { expect @is_two_way(after, a, b) }
+    if @works(before, a, b) { expect @works(after, a, b) }
+  }
+
+  for a, unit in @units {
+    if unit.is_locked { expect after[a] == before[a] }
+    if after[a].address != before[a].address {
+      expect not before.any(other => other.shares_address_with(after[a]))
+      expect after.count(other => other.shares_address_with(after[a])) == 1
+    }
+  }
 }
 
 fn with_changes(world: [Actual], plan: Plan) -> List<Actual> {
@@ -226,11 +247,8 @@ test "a connection passes exactly when it works however the queries are answered
         expect not worlds.any(world => model.works(world, a, b))
       }
 
-      is_one_way = [(a, b), (b, a)].any(((from, to)) => worlds.all(world => {
-        is_neighbor(world[from], world[to]) and not is_neighbor(world[to], world[from])
-      }))
-
-      expect (verdict is :one_way) == (is_one_way and model.units[a].run == model.units[b].run)
+      expect (verdict is :one_way)
+        == (model.is_one_way(worlds, a, b) or model.is_one_way(worlds, b, a))
     }
   }
 }
@@ -255,21 +273,7 @@ test "the changes do no harm, however the queries are answered" {
   for seed in 0..2000 {
     model = random_model(seed, 9, mix)
     plan = search.suggest(model.rig())
-    for before in model.worlds() {
-      after = with_changes(before, plan)
-      for (a, b) in model.needs {
-        if model.is_two_way(before, a, b) { expect model.is_two_way(after, a, b) }
-        if model.works(before, a, b) { expect model.works(after, a, b) }
-      }
-
-      for a, unit in model.units {
-        if unit.is_locked { expect after[a] == before[a] }
-        if after[a].address != before[a].address {
-          expect not before.any(other => other.shares_address_with(after[a]))
-          expect after.count(other => other.shares_address_with(after[a])) == 1
-        }
-      }
-    }
+    for world in model.worlds() { model.expect_no_harm(world, with_changes(world, plan)) }
   }
 }
 

@@ -1,0 +1,186 @@
+// Reads a printed report as a crew would, and holds each part of it against the model. It uses none
+// of the program's code. The model has at most ten units, so no name is part of another.
+import ./model { Mask, Model, Unit, ones, plain_spelling, written_out }
+
+fn name_of(index: Size) -> Text { "Unit{index}" }
+
+fn yes_or_no(is_so: Bool) -> Str {
+  if is_so { "yes" } else { "no" }
+}
+
+pub fn rows_of(model: Model) -> List<Text> {
+  List.filled_by(model.units.size, index => {
+    unit = model.units[index]
+    flags = "{yes_or_no(unit.needs_ladder)},{yes_or_no(unit.is_locked)}"
+    needs = model.needs.filter(need => need.1 == index).map(need => name_of(need.0)).join(";")
+    "{name_of(index)},{unit.address.text},{unit.mask.text},{unit.run},{flags},{needs}\n"
+  })
+}
+
+// The lines under the heading that begins with these words.
+fn under(report: Str, heading: Str) -> List<Text> {
+  blocks = report.split_text("\n\n").filter(block => block.starts_with(heading))
+  expect blocks.size <= 1
+  blocks.flat_map(block => block.lines()[1..].map(line => copy line.trim()))
+}
+
+fn about_pair(lines: [Text], a: Size, b: Size) -> List<Text> {
+  lines.filter(line => line.contains(name_of(a)) and line.contains(name_of(b)))
+}
+
+// How each query has to begin. Only what's written in the one plain way goes without a query.
+fn queries(model: Model) -> List<Text> {
+  var found = List<Text>()
+  for index, unit in model.units {
+    if not unit.address.meanings.any(address => unit.address.text == written_out(address)) {
+      found.push(query_start(index, "address", unit.address.text))
+    }
+
+    if not (unit.mask.prefixes is [prefix]
+        and ["{prefix}", "/{prefix}", written_out(ones(prefix))].has(unit.mask.text)) {
+      found.push(query_start(index, "mask", unit.mask.text))
+    }
+  }
+
+  found
+}
+
+fn query_start(index: Size, what: Str, text: Str) -> Text {
+  "{name_of(index)}: the {what} " + if text.is_empty() { "is blank" } else { "\"{text}\"" }
+}
+
+fn duplicates(model: Model) -> List<Text> {
+  var found = List<Text>()
+  for unit in model.units {
+    for address in unit.address.meanings {
+      var holders = List<Text>()
+      for index, other in model.units {
+        if other.run != unit.run or not other.address.meanings.has(address) { continue }
+        is_sure = other.address.meanings.size == 1 and other.address.guesses.is_empty()
+        holders.push(if is_sure { name_of(index) } else { "possibly {name_of(index)}" })
+      }
+
+      if holders.size > 1 {
+        found.push_unique("{written_out(address)} on {unit.run}: {holders.join(", ")}")
+      }
+    }
+  }
+
+  found
+}
+
+fn passing(model: Model) -> List<(Size, Size)> {
+  worlds = model.worlds()
+  model.needs.filter(((a, b)) => worlds.all(world => model.works(world, a, b)))
+}
+
+pub fn is_all_well(model: Model) -> Bool {
+  queries(model).is_empty() and duplicates(model).is_empty() and passing(model) == model.needs
+}
+
+fn totals(model: Model) -> Text {
+  "{queries(model).size.with_noun("query", "queries")}, "
+    + "{duplicates(model).size.with_noun("duplicate")}, "
+    + "{passing(model).size} of {model.needs.size.with_noun("required connection")} passing"
+}
+
+pub fn expect_true_of(model: Model, report: Str) {
+  expect_queries(model, report)
+  expect under(report, "Duplicates").sorted() == duplicates(model).sorted()
+  expect_connections(model, report)
+
+  changes = under(report, "Suggested changes")
+  after = typed_in(model, changes)
+  worlds_after = after.worlds()
+  for index, world in model.worlds() { model.expect_no_harm(world, worlds_after[index]) }
+  expect_leftovers(after, report)
+
+  var ending = "As written: {totals(model)}.\n"
+  if not changes.is_empty() {
+    ending.add("After {changes.size.with_noun("change")}: {totals(after)}.\n")
+  }
+
+  expect report.ends_with(ending)
+}
+
+fn expect_queries(model: Model, report: Str) {
+  lines = under(report, "Queries")
+  starts = queries(model)
+  expect lines.size == starts.size
+  for index, start in starts { expect lines[index].starts_with(start) }
+}
+
+fn expect_connections(model: Model, report: Str) {
+  passes = under(report, "Connections that pass")
+  one_way = under(report, "One-way pairs")
+  failing = under(report, "Connections that fail")
+  waiting = under(report, "Connections that wait on a query")
+  expect passes == passing(model).map(((a, b)) => "{name_of(b)} and {name_of(a)}")
+
+  listed = passes + one_way + failing + waiting
+  expect listed.size == model.needs.size
+  worlds = model.worlds()
+  for (a, b) in model.needs {
+    expect about_pair(listed, a, b).size == 1
+    for (from, to) in [(a, b), (b, a)] {
+      expect about_pair(one_way, a, b).any(line => line.starts_with(name_of(from)))
+        == model.is_one_way(worlds, from, to)
+    }
+
+    if not about_pair(failing, a, b).is_empty() {
+      expect not worlds.any(world => model.works(world, a, b))
+    }
+
+    if not about_pair(waiting, a, b).is_empty() {
+      expect worlds.size > 1 and model.units[a].run == model.units[b].run
+    }
+  }
+}
+
+// The rig once a crew has made the printed changes.
+fn typed_in(model: Model, changes: [Text]) -> Model {
+  var after = copy model, visited = 0
+  for index, unit in model.units {
+    place = if unit.needs_ladder { "ladder" } else { "floor" }
+    for line in changes {
+      steps = line.strip_prefix("{name_of(index)} ({place}): change the ") else continue
+      expect not unit.is_locked and unit.actuals().size == 1 and after.units[index] == unit
+      for step in steps.trim_suffix(".").split_text(", and the ") {
+        type_in(edit after.units[index], step)
+      }
+
+      visited += 1
+    }
+  }
+
+  expect visited == changes.size
+  after
+}
+
+fn type_in(edit unit: Unit, step: Str) {
+  [what, "from", former, "to", text] = step.words().list() else panic("can't follow {step}")
+  var value = 0
+  for part in text.split('.') {
+    value = value * 256 + (part.to_int() else panic("not a number"))
+  }
+
+  expect text == written_out(value)
+
+  if what == "address" {
+    expect former == unit.address.text and not unit.address.meanings.has(value)
+    unit.address = plain_spelling(value)
+  } else {
+    prefix = List.filled_by(33, length => ones(length)).find(value) else panic("not a mask")
+    expect what == "mask" and former == unit.mask.text and not unit.mask.prefixes.has(prefix)
+    unit.mask = Mask { text, prefixes: [prefix] }
+  }
+}
+
+fn expect_leftovers(after: Model, report: Str) {
+  passes = passing(after)
+  broken = after.needs.filter(need => not passes.has(need))
+  subjects = duplicates(after) + broken.map(((a, b)) => "{name_of(b)} and {name_of(a)}")
+  lines = under(report, "Left to sort out")
+  expect lines.size == subjects.size
+  for subject in subjects { expect lines.any(line => line.starts_with("{subject}: ")) }
+}
