@@ -57,6 +57,16 @@ test "a sheet that can't be used exits with 2" with scenarios {
   })
 }
 
+test "an address that's written with its mask isn't given to another device" with scenarios {
+  rows = "Rack,10.0.0.5/24,24,stage,no,yes,\n"
+    + "Node,10.0.0.1,24,stage,no,yes,\n"
+    + "Desk,2.0.0.5,24,stage,no,no,Node\n"
+  with_sheets(() => {
+    write_file("all.csv", header + rows)
+    expect run_command("all.csv").stdout.contains("change the address from 2.0.0.5 to 10.0.0.6.\n")
+  })
+}
+
 test "the report and the exit code are what the model gives" with scenarios {
   mix = each(Mix.all)
   scenarios.run(main, autostart: false, () => {

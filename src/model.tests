@@ -49,7 +49,7 @@ fn odd_spelling(edit rng: random.Rng) -> Spelling {
 
   // The device may be anywhere near the others, or may never have been set up.
   guesses = [random_spelling(edit rng).meanings[0], 0]
-  match rng.below(12) {
+  match rng.below(14) {
     0 => Spelling { text: "10.{c * 256 + d}", meanings: [address], guesses }
     1 => Spelling { text: "{address}", meanings: [address], guesses }
     2 => Spelling { text: "0xa.0.{c}.0x{d.hex(2)}", meanings: [address], guesses }
@@ -59,6 +59,11 @@ fn odd_spelling(edit rng: random.Rng) -> Spelling {
     6 => Spelling { text: "10.0.{c}.008", meanings: [number(10, 0, c, 8)] }
     7 => plain_spelling(pick(edit rng, [0, number(255, 255, 255, 255)]))
     8 | 9 => plain_spelling(number(pick(edit rng, [0, 1, 126, 127, 128, 223, 224]), 0, 0, d))
+    10 => Spelling { text: "10.0.{c}.{d}/24", meanings: [address], guesses }
+    11 => {
+      meanings = [number(10, 0, c, 10), number(10, 0, c, 8)]
+      Spelling { text: "10.0.{c}.010 (old)", meanings, guesses }
+    }
     else => plain_spelling(address)
   }
 }

@@ -5,9 +5,15 @@ pub type Reading =
   | plain(u32)                        // inet_pton and inet_aton agree
   | padded(decimal: u32, aton: u32?)  // four numbers with leading zeros, which aton reads as octal
   | irregular(aton: u32)              // only aton takes it, as when it's shortened or hexadecimal
+  | annotated(List<u32>)              // addresses among other text, as in 10.0.0.5/24
   | unreadable
 
 pub fn Reading.of(written: Str) -> Reading {
+  whole = read_whole(written)
+  if whole.is_known() { whole } else { with_mentions(whole, addresses_within(written)) }
+}
+
+fn read_whole(written: Str) -> Reading {
   compare(Glibc.inet_pton(written), Glibc.inet_aton(written), Glibc.inet_pton(unpadded(written)))
 }
 
@@ -23,6 +29,26 @@ fn compare(pton: u32?, aton: u32?, decimal: u32?) -> Reading {
   if pton is some(address) and pton == aton { return :plain(address) }
   if decimal is some(address) { return :padded(address, aton) }
   if aton is some(address) { :irregular(address) } else { :unreadable }
+}
+
+// Every reading of each word that's an address. The parsers would refuse or ignore these, but a
+// person would take them for what the device has.
+fn addresses_within(written: Str) -> List<u32> {
+  words =
+    written.bytes.split_where(byte => not (byte.is_digit() or byte.is_letter() or byte == '.'))
+  words.flat_map(word => {
+    reading = read_whole(word.utf8_lossy().trim_chars("."))
+    if reading.is_known() { reading.candidates() } else { [] }
+  })
+}
+
+fn with_mentions(whole: Reading, mentioned: [u32]) -> Reading {
+  claim every address in whole.candidates() { result.candidates().has(address) }
+  claim every address in mentioned { result.candidates().has(address) }
+  claim if result.is_known() { result == whole }
+
+  if mentioned.all(address => whole.may_be(address)) { return whole }
+  :annotated(Set.of(mentioned + whole.candidates()).keys())
 }
 
 fn unpadded(written: Str) -> Text {
@@ -41,6 +67,7 @@ pub fn Reading.candidates(self) -> List<u32> {
     :plain(address) | :irregular(address) => [address]
     :padded(decimal, some(octal)) if octal != decimal => [decimal, octal]
     :padded(decimal, _) => [decimal]
+    :annotated(addresses) => addresses
     :unreadable => []
   }
 }
@@ -52,6 +79,7 @@ pub fn Reading.may_be(self, address: u32) -> Bool {
   match self {
     :plain(read) | :irregular(read) => read == address
     :padded(decimal, aton) => decimal == address or aton == address
+    :annotated(addresses) => addresses.has(address)
     :unreadable => false
   }
 }

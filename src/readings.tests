@@ -24,9 +24,20 @@ test "what only inet_aton takes isn't trusted" {
   expect not reading.is_known() and reading.only() is none
 }
 
+test "an address among other text is kept, and isn't trusted" {
+  reading = Reading.of(
+    each("10.0.0.1/24", "IP: 10.0.0.1", "10.0.0.1.", "10.0.0.1\u{a0}(10.0.0.1)", "10.0.0.1\0x")
+  )
+  expect reading == :annotated([0x0a00_0001])
+  expect not reading.is_known() and reading.only() is none
+}
+
+expect Reading.of("10.0.0.010 (old)") == :annotated([0x0a00_000a, 0x0a00_0008])
+expect Reading.of("10.0.0.1 or 10.0.0.2") == :annotated([0x0a00_0001, 0x0a00_0002])
+expect Reading.of("10.1 or 10.0.0.2") == :annotated([0x0a00_0002, 0x0a00_0001])
+
 test "anything else is unreadable" {
-  written =
-    each("", "DHCP", "10.0.0.256", "10.0.0.1.2", "10..0.1", "10.0.0.1\0x", "1O.0.0.1", "::1")
+  written = each("", "DHCP", "10.0.0.256", "10.0.0.1.2", "10..0.1", "1O.0.0.1", "::1")
   expect Reading.of(written) == :unreadable
 }
 

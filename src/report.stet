@@ -82,6 +82,8 @@ fn query(device: Device, what: Str, entry: Entry) -> Text {
     :padded(decimal, none) => "looks like {dotted(decimal)}, but inet_aton and inet_pton refuse it"
     :irregular(aton) =>
       "isn't four decimal numbers. inet_aton reads it as {dotted(aton)}, and inet_pton refuses it"
+    :annotated(addresses) =>
+      "may mean {addresses.map(dotted).join(" or ")}, but inet_pton refuses the other text in it"
     :unreadable => "can't be read by inet_aton or inet_pton"
   }
 
