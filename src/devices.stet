@@ -36,6 +36,7 @@ pub fn Device.settings(self) -> List<Setting> {
     result.map(setting => setting.address) == @address.reading.candidates()
   }
 
+  claim result.is_empty() == (not @address.reading.is_known() or @prefix() is none)
   claim every setting in result { @mask.reading.only() == mask_of(setting.prefix) }
 
   prefix = @prefix() else return []

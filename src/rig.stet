@@ -1,6 +1,6 @@
 // All the devices in the building, and whether each required connection will work.
 import ./devices { Device }
-import ./subnets { Setting, is_local }
+import ./subnets { Setting, is_local, see_each_other }
 
 // A required connection, between two positions in the list of devices.
 pub data Link { first: Size, second: Size }
@@ -44,6 +44,31 @@ pub fn certain_sight(first: Device, second: Device) -> Sight? {
   if firsts.all(a => seconds.all(b => sight(a, b) == seen)) { seen } else { none }
 }
 
+// Whether another device on this one's run may have the same address.
+pub spec fn Rig.may_clash(self, index: Size) -> Bool {
+  any other_index, other in @devices {
+    other_index != index
+      and other.run == @devices[index].run
+      and any address in @devices[index].address.reading.candidates() {
+        other.address.reading.candidates().has(address)
+      }
+  }
+}
+
+// Whether a connection works, however the addresses at its ends are read.
+pub spec fn Rig.is_sure_to_work(self, link: Link) -> Bool {
+  one = @devices[link.first]
+  other = @devices[link.second]
+  one.run == other.run
+    and not one.settings().is_empty()
+    and not other.settings().is_empty()
+    and every a in one.settings() {
+      every b in other.settings() { see_each_other(a, b) }
+    }
+    and not @may_clash(link.first)
+    and not @may_clash(link.second)
+}
+
 pub fn Rig.verdict(self, link: Link) -> Verdict {
   require link.first < @devices.size and link.second < @devices.size
   spec one = @devices[link.first]
@@ -57,6 +82,9 @@ pub fn Rig.verdict(self, link: Link) -> Verdict {
         every b in other.settings() { is_local(a, b.address) and is_local(b, a.address) }
       }
   }
+
+  // A good connection does pass, and one whose address may be in use twice doesn't.
+  claim (result is :passes) == @is_sure_to_work(link)
 
   first = @devices[link.first]
   second = @devices[link.second]
@@ -73,6 +101,9 @@ pub fn Rig.verdict(self, link: Link) -> Verdict {
 }
 
 fn Rig.may_be_duplicated(self, index: Size) -> Bool {
+  require index < @devices.size
+  claim result == @may_clash(index)
+
   device = @devices[index]
   addresses = device.address.reading.candidates()
   for other_index, other in @devices {
@@ -87,6 +118,9 @@ fn Rig.may_be_duplicated(self, index: Size) -> Bool {
 }
 
 fn Rig.is_duplicated(self, index: Size) -> Bool {
+  require index < @devices.size
+  claim if result { @may_clash(index) }
+
   device = @devices[index]
   address = device.address.reading.only() else return false
   @devices.count(other => other.address.reading.only() == address and other.run == device.run) > 1

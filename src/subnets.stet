@@ -16,6 +16,9 @@ pub fn mask_of(prefix: Prefix) -> u32 { u32((1 << 32) - (1 << (32 - prefix))) }
 // Returns none for a mask that has a gap in its ones, since devices differ on what that means.
 pub fn prefix_of(mask: u32) -> Prefix? {
   claim if result is some(prefix) { mask_of(prefix) == mask }
+  claim if result is none {
+    every prefix in 0..33 { mask_of(prefix) != mask }
+  }
 
   for prefix in 0..=32 {
     if mask_of(prefix) == mask { return prefix }
@@ -49,9 +52,17 @@ pub spec fn is_local(setting: Setting, address: u32) -> Bool {
   (u64(setting.address) >> host_bits) == (u64(address) >> host_bits)
 }
 
+// Whether a device can have this address, in a subnet of this size.
+spec fn is_host(address: u32, prefix: Prefix) -> Bool {
+  last = (u64(1) << (32 - prefix)) - 1
+  (0x0100_0000 <= address < 0x7f00_0000 or 0x8000_0000 <= address < 0xe000_0000)
+    and (prefix >= 31 or 0 < (u64(address) & last) < last)
+}
+
 // Whether this device would send straight to that address, as to another device.
 pub fn Setting.sees(self, address: u32) -> Bool {
-  claim if result { is_local(self, address) }
+  claim result
+    == (is_local(self, address) and is_host(@address, @prefix) and is_host(address, @prefix))
 
   @is_usable() and @covers(address) and is_assignable(address) and not @reserves(address)
 }
