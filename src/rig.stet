@@ -129,20 +129,99 @@ fn Rig.is_duplicated(self, index: Size) -> Bool {
 // An address that several devices on one run have, or may have.
 pub data Duplicate { run: Text, address: u32, holders: List<Size> }
 
-pub fn Rig.duplicates(self) -> List<Duplicate> {
-  var holders = Map<(Text, u32), List<Size>>()
-  for index, device in @devices {
-    for address in device.address.reading.candidates() {
-      holders.get_or_insert((device.run, address), []).push(index)
+// Any two devices on one run that may have the same address are listed together, with that address.
+pub spec fn Rig.has_every_clash_in(self, duplicates: [Duplicate]) -> Bool {
+  every a, one in @devices {
+    every b, other in @devices {
+      every address in one.address.reading.candidates() {
+        if a != b and one.run == other.run and other.address.reading.candidates().has(address) {
+          any found in duplicates {
+            found.run == one.run
+              and found.address == address
+              and found.holders.has(a)
+              and found.holders.has(b)
+          }
+        }
+      }
     }
+  }
+}
+
+pub fn Rig.duplicates(self) -> List<Duplicate> {
+  claim @has_every_clash_in(result)
+
+  // No device is blamed for an address that it can't have.
+  claim every found in result {
+    every holder in found.holders { @may_hold(holder, found.run, found.address) }
   }
 
   var duplicates = List<Duplicate>()
+  holders = @holders_by_address()
   for (run, address), indexes in holders {
+    invariant every key, listed in holders {
+      if listed.size > 1 and not _rest.has(key) {
+        any found in duplicates {
+          found.run == key.0 and found.address == key.1 and found.holders == listed
+        }
+      }
+    }
+
+    invariant every found in duplicates {
+      every holder in found.holders { @may_hold(holder, found.run, found.address) }
+    }
+
     if indexes.size > 1 {
       duplicates.push(Duplicate { run, address, holders: indexes })
     }
   }
 
   duplicates
+}
+
+spec fn Rig.may_hold(self, index: Size, run: Str, address: u32) -> Bool {
+  index < @devices.size
+    and @devices[index].run == run
+    and @devices[index].address.reading.candidates().has(address)
+}
+
+// The devices that may have each address on each run.
+type Holders = Map<(Text, u32), List<Size>>
+
+spec fn is_listed(holders: Holders, index: Size, run: Text, address: u32) -> Bool {
+  holders.get((run, address)) is some(listed) and listed.has(index)
+}
+
+spec fn Rig.is_listed_up_to(self, holders: Holders, end: Int) -> Bool {
+  every index, device in @devices {
+    every address in device.address.reading.candidates() {
+      if index < end { is_listed(holders, index, device.run, address) }
+    }
+  }
+}
+
+spec fn Rig.has_only_holders_in(self, holders: Holders) -> Bool {
+  every key, listed in holders {
+    every holder in listed { @may_hold(holder, key.0, key.1) }
+  }
+}
+
+fn Rig.holders_by_address(self) -> Holders {
+  claim @is_listed_up_to(result, @devices.size) and @has_only_holders_in(result)
+
+  var holders = Holders()
+  for index, device in @devices {
+    invariant @is_listed_up_to(holders, index) and @has_only_holders_in(holders)
+
+    addresses = device.address.reading.candidates()
+    for done, address in addresses {
+      invariant @is_listed_up_to(holders, index) and @has_only_holders_in(holders)
+      invariant every earlier in 0..done {
+        is_listed(holders, index, device.run, addresses[earlier])
+      }
+
+      holders.get_or_insert((device.run, address), []).push(index)
+    }
+  }
+
+  holders
 }
