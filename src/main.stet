@@ -28,7 +28,7 @@ fn main() -> u8 {
   texts = read_sheets(options.sheets) catch e { return report_error(2, "{e.unquoted()}") }
   rig = sheets.load(texts) catch mistake { return report_error(2, mistake.text()) }
   report = Report.of(search.suggest(rig))
-  io.with_stdout(add => add(report.text)) catch e {
+  io.with_stdout(add => add(report.text())) catch e {
     return report_error(3, "the report is incomplete: {e.text()}")
   }
 

@@ -1,34 +1,42 @@
 // Puts what was found into words for the crew.
-import printf
 import ./devices { Device, Entry }
 import ./plans { Plan }
 import ./readings { dotted }
 import ./rig { Duplicate, Link, Rig, Verdict, certain_sight, sight }
+import ./sections { Heading, Section, laid_out, lay_out }
 import ./subnets { Setting, mask_of }
 
-pub data Report { text: Text, is_clear: Bool }
+pub data Report { sections: List<Section>, totals: Text, is_clear: Bool }
 
 pub fn Report.of(plan: Plan) -> Report {
   found = Findings.of(plan.rig)
   left = Findings.of(plan.after())
   changes = describe_changes(plan)
-  sections = [
-    connections(plan.rig, found.verdicts, :passing),
-    section("Queries: check each on its panel, and write it out with no padding", found.queries),
-    section("Duplicates", found.duplicates),
-    connections(plan.rig, found.verdicts, :one_way),
-    connections(plan.rig, found.verdicts, :failing),
-    connections(plan.rig, found.verdicts, :waiting),
-    section("Suggested changes: make all of them, since some work only together", changes),
-    section("Left to sort out", describe_leftovers(plan.after(), left.verdicts)),
-  ]
-
-  var text = "{sections.join("")}As written: {found.totals()}.\n"
+  var totals = "As written: {found.totals()}.\n"
   if not changes.is_empty() {
-    text.add("After {changes.size.with_noun("change")}: {left.totals()}.\n")
+    totals.add("After {changes.size.with_noun("change")}: {left.totals()}.\n")
   }
 
-  Report { text, is_clear: found.is_clear() }
+  Report {
+    sections: [
+      connections(plan.rig, found.verdicts, :passing),
+      Section { heading: :queries, lines: found.queries },
+      Section { heading: :duplicates, lines: found.duplicates },
+      connections(plan.rig, found.verdicts, :one_way),
+      connections(plan.rig, found.verdicts, :failing),
+      connections(plan.rig, found.verdicts, :waiting),
+      Section { heading: :changes, lines: changes },
+      Section { heading: :leftovers, lines: describe_leftovers(plan.after(), left.verdicts) },
+    ],
+    totals,
+    is_clear: found.is_clear(),
+  }
+}
+
+pub fn Report.text(self) -> Text {
+  claim result == @sections.flat_map(section => laid_out(section)) + @totals
+
+  lay_out(@sections) + @totals
 }
 
 type Findings { queries: List<Text>, duplicates: List<Text>, verdicts: List<Verdict> }
@@ -54,12 +62,6 @@ fn Findings.totals(self) -> Text {
   ]
 
   totals.join(", ")
-}
-
-// The lines hold text from the sheets, which mustn't be able to control the terminal.
-fn section(title: Str, lines: [Text]) -> Text {
-  if lines.is_empty() { return "" }
-  "{title}\n{lines.map(line => "  {printf.replace_control_chars(line)}\n").join("")}\n"
 }
 
 fn queries_on(device: Device) -> List<Text> {
@@ -99,27 +101,22 @@ fn describe_duplicate(rig: Rig, duplicate: Duplicate) -> Text {
   "{dotted(duplicate.address)} on {duplicate.run}: {holders.join(", ")}"
 }
 
-table Group | title: Str {
-  passing   | "Connections that pass"
-  one_way   | "One-way pairs"
-  failing   | "Connections that fail"
-  waiting   | "Connections that wait on a query"
-}
-
-table group_of(verdict: Verdict) -> Group {
+table heading_of(verdict: Verdict) -> Heading {
   :passes                                      => :passing
   :one_way                                     => :one_way
   :separate_runs or :neither_way or :duplicate => :failing
   :unsure                                      => :waiting
 }
 
-fn connections(rig: Rig, verdicts: [Verdict], group: Group) -> Text {
+fn connections(rig: Rig, verdicts: [Verdict], heading: Heading) -> Section {
   var lines = List<Text>()
   for index, link in rig.links {
-    if group_of(verdicts[index]) == group { lines.push(describe_link(rig, link, verdicts[index])) }
+    if heading_of(verdicts[index]) == heading {
+      lines.push(describe_link(rig, link, verdicts[index]))
+    }
   }
 
-  section(group.title, lines)
+  Section { heading, lines }
 }
 
 fn describe_link(rig: Rig, link: Link, verdict: Verdict) -> Text {

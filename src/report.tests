@@ -41,13 +41,13 @@ test "a connection that doesn't pass says why" {
 test "a query or a duplicate needs attention, even with no connection" {
   expect not report_on(rig_of(["10.0.0.001/8"], [])).is_clear
   report = report_on(rig_of(["10.0.0.8/8", "10.0.0.010/8"], []))
-  expect report.text.contains("Duplicates\n  10.0.0.8 on stage: d0, possibly d1\n")
+  expect report.text().contains("Duplicates\n  10.0.0.8 on stage: d0, possibly d1\n")
   expect not report_on(rig_of(["10.0.0.1/8", "10.0.0.1/8"], [])).is_clear
 }
 
 test "a sheet can't control the terminal" {
   rig = Rig { devices: [device("DHCP/8", "\x1b[2J\nNode")], links: [] }
-  expect report_on(rig).text.contains("  \u{fffd}[2J\u{fffd}Node: ")
+  expect report_on(rig).text().contains("  \u{fffd}[2J\u{fffd}Node: ")
 }
 
 test "changes on the floor are listed first" {
@@ -67,12 +67,12 @@ table Leftover | first: Str           | second: Str        | remedy: Str {
 
 test "what the changes don't mend is listed, with what to do" {
   leftover = each(Leftover.all)
-  text = report_on(rig_of([leftover.first, leftover.second], [(0, 1)])).text
+  text = report_on(rig_of([leftover.first, leftover.second], [(0, 1)])).text()
   expect text.contains("Left to sort out\n  d0 and d1: {leftover.remedy}.\n\n")
 }
 
 test "so is a duplicate between locked devices" {
-  text = report_on(rig_of(["10.0.0.1/8 locked", "10.0.0.1/8 locked"], [(0, 1)])).text
+  text = report_on(rig_of(["10.0.0.1/8 locked", "10.0.0.1/8 locked"], [(0, 1)])).text()
   expect text.contains("""
     Left to sort out
       10.0.0.1 on stage: d0, d1: each is locked, so ask the house.
