@@ -8,7 +8,43 @@ import ./subnets { Setting, mask_of }
 
 pub data Report { sections: List<Section>, totals: Text, is_clear: Bool }
 
+spec fn Report.under(self, heading: Heading) -> [Text] {
+  @sections.flat_map(section => if section.heading == heading { section.lines } else { [] })
+}
+
+// There's nothing for the crew to query or mend.
+pub spec fn is_all_well(rig: Rig) -> Bool {
+  every device in rig.devices {
+    device.address.reading is :plain(_)
+      and device.mask.reading is :plain(_)
+      and device.prefix() is not none
+  }
+    and every index in 0..rig.devices.size { not rig.may_clash(index) }
+    and every link in rig.links { rig.is_sure_to_work(link) }
+}
+
+// An address or a mask that isn't plain has a query of its own, whatever else is queried.
+spec fn has_queries_on(device: Device, lines: [Text]) -> Bool {
+  (device.address.reading is :plain(_) or lines.has(query(device, "address", device.address)))
+    and ((device.mask.reading is :plain(_) and device.prefix() is not none)
+      or lines.has(query(device, "mask", device.mask)))
+}
+
+spec fn has_every_query(rig: Rig, lines: [Text]) -> Bool {
+  every device in rig.devices { has_queries_on(device, lines) }
+}
+
 pub fn Report.of(plan: Plan) -> Report {
+  spec rig = plan.rig
+  claim if result.is_clear { is_all_well(rig) }
+
+  // The connections that are listed as passing are just those that work.
+  claim result.under(:passing)
+    == rig.links.filter(link => rig.is_sure_to_work(link)).map(link => names_of(rig, link))
+
+  claim has_every_query(rig, result.under(:queries))
+  claim result.under(:duplicates) == rig.duplicates().map(found => describe_duplicate(rig, found))
+
   found = Findings.of(plan.rig)
   left = Findings.of(plan.after())
   changes = describe_changes(plan)
@@ -39,9 +75,18 @@ pub fn Report.text(self) -> Text {
   lay_out(@sections) + @totals
 }
 
+spec fn are_verdicts_on(rig: Rig, verdicts: [Verdict]) -> Bool {
+  verdicts.size == rig.links.size
+    and every index, link in rig.links { (verdicts[index] is :passes) == rig.is_sure_to_work(link) }
+}
+
 type Findings { queries: List<Text>, duplicates: List<Text>, verdicts: List<Verdict> }
 
 fn Findings.of(rig: Rig) -> Findings {
+  claim has_every_query(rig, result.queries)
+  claim result.duplicates == rig.duplicates().map(found => describe_duplicate(rig, found))
+  claim are_verdicts_on(rig, result.verdicts)
+
   Findings {
     queries: rig.devices.flat_map(device => queries_on(device)),
     duplicates: rig.duplicates().map(duplicate => describe_duplicate(rig, duplicate)),
@@ -66,6 +111,7 @@ fn Findings.totals(self) -> Text {
 
 fn queries_on(device: Device) -> List<Text> {
   claim result.is_empty() == not device.is_queried()
+  claim has_queries_on(device, result)
 
   var queries = List<Text>()
   if device.is_address_queried() { queries.push(query(device, "address", device.address)) }
@@ -109,8 +155,21 @@ table heading_of(verdict: Verdict) -> Heading {
 }
 
 fn connections(rig: Rig, verdicts: [Verdict], heading: Heading) -> Section {
+  proved require are_verdicts_on(rig, verdicts)
+  claim result.heading == heading
+  claim if heading is :passing {
+    result.lines
+      == rig.links.filter(link => rig.is_sure_to_work(link)).map(link => names_of(rig, link))
+  }
+
   var lines = List<Text>()
   for index, link in rig.links {
+    invariant if heading is :passing {
+      lines == rig.links[..index]
+        .filter(done => rig.is_sure_to_work(done))
+        .map(done => names_of(rig, done))
+    }
+
     if heading_of(verdicts[index]) == heading {
       lines.push(describe_link(rig, link, verdicts[index]))
     }
@@ -119,10 +178,16 @@ fn connections(rig: Rig, verdicts: [Verdict], heading: Heading) -> Section {
   Section { heading, lines }
 }
 
+fn names_of(rig: Rig, link: Link) -> Text {
+  "{rig.devices[link.first].name} and {rig.devices[link.second].name}"
+}
+
 fn describe_link(rig: Rig, link: Link, verdict: Verdict) -> Text {
+  claim if verdict is :passes { result == names_of(rig, link) }
+
   first = rig.devices[link.first]
   second = rig.devices[link.second]
-  names = "{first.name} and {second.name}"
+  names = names_of(rig, link)
   match verdict {
     :passes => names
     :separate_runs => "{names} are on separate cable runs, {first.run} and {second.run}."
@@ -214,7 +279,7 @@ fn describe_leftovers(after: Rig, verdicts: [Verdict]) -> List<Text> {
       :one_way | :neither_way => remedy_for([first, second])
     }
 
-    lines.push("{first.name} and {second.name}: {remedy}.")
+    lines.push("{names_of(after, link)}: {remedy}.")
   }
 
   lines
