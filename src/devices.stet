@@ -70,6 +70,9 @@ pub fn Device.is_queried(self) -> Bool {
 
 // An entry that already has the right value stays as it was written, and so does any query on it.
 pub fn Device.with_setting(self, setting: Setting) -> Device {
+  claim result.settings() == [setting]
+  claim result == Device { ..self, address: result.address, mask: result.mask }
+
   Device {
     ..self,
     address: @address.with_value(setting.address),

@@ -76,7 +76,14 @@ pub fn Plan.after(self) -> Rig { changed(@rig, @changes) }
 
 fn changed(rig: Rig, changes: [Setting?]) -> Rig {
   require changes.size == rig.devices.size
-  claim result.devices.size == rig.devices.size
+  claim result.devices.size == rig.devices.size and result.links == rig.links
+  claim every index, device in rig.devices {
+    after = result.devices[index]
+    match changes[index] {
+      some(setting) => after.settings() == [setting] and after.run == device.run
+      none => after == device
+    }
+  }
 
   devices = List.filled_by(changes.size, index => {
     device = rig.devices[index]

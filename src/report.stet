@@ -34,6 +34,22 @@ spec fn has_every_query(rig: Rig, lines: [Text]) -> Bool {
   every device in rig.devices { has_queries_on(device, lines) }
 }
 
+// Each of the plan's changes has a line, since some work only together. Every line is one of them,
+// to a device that isn't locked.
+spec fn are_changes_in(plan: Plan, lines: [Text]) -> Bool {
+  every index, device in plan.rig.devices {
+    if plan.changes[index] is some(setting) { lines.has(describe_change(device, setting)) }
+  } and every line in lines { is_allowed_change(plan, line) }
+}
+
+spec fn is_allowed_change(plan: Plan, line: Text) -> Bool {
+  any index, device in plan.rig.devices {
+    not device.is_locked
+      and plan.changes[index] is some(setting)
+      and line == describe_change(device, setting)
+  }
+}
+
 pub fn Report.of(plan: Plan) -> Report {
   spec rig = plan.rig
   claim if result.is_clear { is_all_well(rig) }
@@ -44,6 +60,8 @@ pub fn Report.of(plan: Plan) -> Report {
 
   claim has_every_query(rig, result.under(:queries))
   claim result.under(:duplicates) == rig.duplicates().map(found => describe_duplicate(rig, found))
+
+  claim are_changes_in(plan, result.under(:changes))
 
   found = Findings.of(plan.rig)
   left = Findings.of(plan.after())
@@ -236,8 +254,20 @@ fn why_unsure(first: Device, second: Device) -> Text {
 
 // Those on the floor come first, so that the ladder has to be fetched only once.
 fn describe_changes(plan: Plan) -> List<Text> {
+  claim are_changes_in(plan, result)
+
   var on_floor = List<Text>(), up_ladder = List<Text>()
   for index, device in plan.rig.devices {
+    invariant every done in 0..index {
+      if plan.changes[done] is some(change) {
+        line = describe_change(plan.rig.devices[done], change)
+        on_floor.has(line) or up_ladder.has(line)
+      }
+    }
+
+    invariant every line in on_floor { is_allowed_change(plan, line) }
+    invariant every line in up_ladder { is_allowed_change(plan, line) }
+
     setting = plan.changes[index] else continue
     edit lines = if device.needs_ladder { up_ladder } else { on_floor }
     lines.push(describe_change(device, setting))
