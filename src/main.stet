@@ -2,7 +2,8 @@
 import cli
 import io
 import system
-import ./report { Report }
+import ./report { Report, is_all_well }
+import ./rig { Rig }
 import ./search
 import ./sheets { Sheet }
 
@@ -23,14 +24,33 @@ fn report_error(exit_code: u8, message: Str) -> u8 {
   io.report(exit_code, "loadin: {system.unquoted_line(message)}")
 }
 
-fn main() -> u8 {
-  options = cli.read<Options>("loadin") catch e { return cli.report(e) }
-  texts = read_sheets(options.sheets) catch e { return report_error(2, "{e.unquoted()}") }
-  rig = sheets.load(texts) catch mistake { return report_error(2, mistake.text()) }
+// Prints the report, and returns the exit code.
+fn check_rig(rig: Rig) -> u8 {
+  claim if result == 0 { is_all_well(rig) }
+
+  // With 0 or 1, the crew has seen the whole report on this rig, and nothing else.
+  claim if result <= 1 {
+    any Report.of(plan) returned report { plan.rig == rig and io.printed() == report.text().bytes }
+  }
+
   report = Report.of(search.suggest(rig))
   io.with_stdout(add => add(report.text())) catch e {
     return report_error(3, "the report is incomplete: {e.text()}")
   }
 
   if report.is_clear { 0 } else { 1 }
+}
+
+fn main() -> u8 {
+  // Apart from --help, 0 means that the sheets were read and there's nothing to query or mend.
+  claim if result == 0 {
+    after cli.read<Options>(_, _, _, _, _) returned _ {
+      any sheets.load(_) returned rig { is_all_well(rig) }
+    }
+  }
+
+  options = cli.read<Options>("loadin") catch e { return cli.report(e) }
+  texts = read_sheets(options.sheets) catch e { return report_error(2, "{e.unquoted()}") }
+  rig = sheets.load(texts) catch mistake { return report_error(2, mistake.text()) }
+  check_rig(rig)
 }

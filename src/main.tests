@@ -44,6 +44,23 @@ test "a one-way pair exits with 1" with scenarios {
   })
 }
 
+test "a missing cable exits with 1, though nothing else is wrong" with scenarios {
+  stdout = """
+    Connections that fail
+      Desk and Node are on separate cable runs, stage and pit.
+
+    Left to sort out
+      Desk and Node: they need a cable between stage and pit.
+
+    As written: 0 queries, 0 duplicates, 0 of 1 required connection passing.
+
+    """
+  with_sheets(() => {
+    write_file("pit.csv", good.replace("stage", "pit"))
+    expect run_command("tour.csv pit.csv") == CommandResult { exit_code: 1, stdout }
+  })
+}
+
 test "a sheet that can't be used exits with 2" with scenarios {
   with_sheets(() => {
     expect run_command("tour.csv") == CommandResult {

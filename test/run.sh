@@ -26,6 +26,12 @@ sed 's/010.101.050.020/10.101.50.20/' padded.csv > answered.csv
 expect_exit 0 answered.csv
 expect_text out '1 of 1 required connection passing'
 
+# A report that was lost isn't a pass.
+code=0
+"$PROGRAM" answered.csv > /dev/full 2> err || code=$?
+[ "$code" = 3 ] || { echo "a lost report exited with $code, not 3"; exit 1; }
+expect_text err 'the report is incomplete'
+
 printf 'name\n\377\n' > latin1.csv
 expect_exit 2 latin1.csv
 expect_text err 'UTF-8'
