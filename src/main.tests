@@ -61,6 +61,15 @@ test "a missing cable exits with 1, though nothing else is wrong" with scenarios
   })
 }
 
+test "a duplicate is found on the last of several sheets" with scenarios {
+  with_sheets(() => {
+    write_file("rental.csv", "{header}Hazer,10.0.0.2,8,STAGE,no,no,\n")
+    result = run_command("tour.csv good.csv rental.csv")
+    expect result.exit_code == 1
+    expect result.stdout.starts_with("Duplicates\n  10.0.0.2 on stage: Node, Hazer\n")
+  })
+}
+
 test "a sheet that can't be used exits with 2" with scenarios {
   with_sheets(() => {
     expect run_command("tour.csv") == CommandResult {

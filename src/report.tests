@@ -28,6 +28,7 @@ table Pair      | first: Str    | second: Str       | line: Str {
   same          | "2.0.0.1/8"   | "2.0.0.1/8"       | "d0 and d1 see each other, but at least one has a duplicate address."
   maybe_same    | "2.0.0.8/8"   | "2.0.0.010/8"     | "d0 and d1: an address may be a duplicate."
   unknown       | "2.0.0.1/8"   | "2.2/8"           | "d0 and d1: the address or mask of d1 isn't known."
+  unknown_first | "2.0.0.1/"    | "2.0.0.2/8"       | "d0 and d1: the address or mask of d0 isn't known."
   one_reading   | "10.0.0.1/8"  | "010.0.0.2/8"     | "d0 and d1: they see each other only as 10.0.0.1 and 10.0.0.2."
   no_reading    | "10.0.0.1/8"  | "010.0.1.2/24"    | "d0 and d1: it fails in one direction or both, depending on the reading."
 }
@@ -43,6 +44,24 @@ test "a query or a duplicate needs attention, even with no connection" {
   report = report_on(rig_of(["10.0.0.8/8", "10.0.0.010/8"], []))
   expect report.text().contains("Duplicates\n  10.0.0.8 on stage: d0, possibly d1\n")
   expect not report_on(rig_of(["10.0.0.1/8", "10.0.0.1/8"], [])).is_clear
+}
+
+test "a panel that pads both its address and its mask gets both queries" {
+  expect report_on(rig_of(["010.000.000.001/255.000.000.000"], [])).text().contains("""
+      d0: the address "010.000.000.001" could be 10.0.0.1 or, as inet_aton reads it, 8.0.0.1. inet_pton refuses it.
+      d0: the mask "255.000.000.000" is 255.0.0.0 to inet_aton, but inet_pton refuses it.
+    """)
+}
+
+// The model's rigs are too small to show a list that's cut short.
+test "every duplicate is printed, with every holder" {
+  pairs = List.filled_by(100, index => "10.0.0.{index / 2 + 1}/8 locked")
+  factory_set = List.filled(50, copy "2.0.0.1/8 locked")
+  text = report_on(rig_of((pairs + factory_set).map(row => row[..]), [])).text()
+
+  lines = List.filled_by(50, pair => "  10.0.0.{pair + 1} on stage: d{pair * 2}, d{pair * 2 + 1}\n")
+  holders = List.filled_by(50, index => "d{100 + index}").join(", ")
+  expect text.starts_with("Duplicates\n{lines.join("")}  2.0.0.1 on stage: {holders}\n\n")
 }
 
 test "a sheet can't control the terminal" {

@@ -33,6 +33,12 @@ test "a spreadsheet's habits are accepted" {
   expect load_text(text).devices == [device("010.0.0.1/8 locked", "Desk, main")]
 }
 
+// If these were taken for separate runs, their duplicates would go unreported.
+test "a run's name matches whatever its case, and however an accent was typed" {
+  rows = "Desk,10.0.0.1,8,Scène,no,no,\nNode,10.0.0.1,8,{each("SCÈNE", "sce\u{300}ne")},no,no,\n"
+  expect load_text(header + rows).devices.map(device => device.run) == ["Scène", "Scène"]
+}
+
 test "a doubtful address or mask isn't a mistake" {
   expect load_text(header + "Desk,DHCP,,stage,no,no,\n").devices == [device("DHCP/", "Desk")]
 }
@@ -40,17 +46,21 @@ test "a doubtful address or mask isn't a mistake" {
 test "a mistake in the header" {
   expect mistake_in("") == "tour.csv, line 1: there's no name column"
   expect mistake_in(header.replace("needs", "need")) == "tour.csv, line 1: there's no needs column"
+
+  // Either of the two could be the one that says yes.
+  expect mistake_in("Locked," + header) == "tour.csv, line 1: two columns have the same name"
 }
 
-table BadRow | row: Str                           | problem: Str {
-  no_name    | ",10.0.0.2,8,stage,no,no,"         | "the name is blank"
-  no_run     | "Node,10.0.0.2,8, ,no,no,"         | "the run is blank"
-  no_locked  | "Node,10.0.0.2,8,stage,no,,"       | "locked has to be yes or no"
-  odd_ladder | "Node,10.0.0.2,8,stage,tall,no,"   | "ladder has to be yes or no"
-  stranger   | "Node,10.0.0.2,8,stage,no,no,Dsek" | "Node needs Dsek, which isn't on any sheet"
-  itself     | "Node,10.0.0.2,8,stage,no,no,node" | "Node needs itself"
-  same_name  | "DESK,10.0.0.2,8,stage,no,no,"     | "DESK is already the name of a device at tour.csv, line 2"
-  open_quote | "\"Node,10.0.0.2,8,stage,no,no,"   | "a quote isn't closed"
+table BadRow | row: Str                                | problem: Str {
+  no_name    | ",10.0.0.2,8,stage,no,no,"              | "the name is blank"
+  no_run     | "Node,10.0.0.2,8, ,no,no,"              | "the run is blank"
+  no_locked  | "Node,10.0.0.2,8,stage,no,,"            | "locked has to be yes or no"
+  odd_ladder | "Node,10.0.0.2,8,stage,tall,no,"        | "ladder has to be yes or no"
+  stranger   | "Node,10.0.0.2,8,stage,no,no,Dsek"      | "Node needs Dsek, which isn't on any sheet"
+  itself     | "Node,10.0.0.2,8,stage,no,no,node"      | "Node needs itself"
+  same_name  | "DESK,10.0.0.2,8,stage,no,no,"          | "DESK is already the name of a device at tour.csv, line 2"
+  comma_list | "Node,10.0.0.2,8,stage,no,no,Desk,Rack" | "a row has a different number of cells than the header"
+  open_quote | "\"Node,10.0.0.2,8,stage,no,no,"        | "a quote isn't closed"
 }
 
 test "a mistake in a row names its line" {
