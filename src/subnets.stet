@@ -83,5 +83,20 @@ pub fn Setting.is_widening_of(self, narrow: Setting) -> Bool {
     }
   }
 
+  prove every address: u32 {
+    if @address == narrow.address and @prefix <= narrow.prefix < 31 and narrow.sees(address) {
+      @sees(address)
+    }
+  } by {
+    widening_keeps_hosts(narrow, @prefix, address)
+  }
+
   @address == narrow.address and @prefix <= narrow.prefix < 31
+}
+
+proof fn widening_keeps_hosts(narrow: Setting, prefix: Prefix, address: u32) {
+  require prefix <= narrow.prefix < 31
+  claim if is_local(narrow, address) { is_local(Setting { ..narrow, prefix }, address) } by bits
+  claim if is_host(address, narrow.prefix) { is_host(address, prefix) } by bits
+  claim if is_host(narrow.address, narrow.prefix) { is_host(narrow.address, prefix) } by bits
 }
