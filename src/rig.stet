@@ -93,9 +93,12 @@ pub fn Rig.verdict(self, link: Link) -> Verdict {
     :only_first | :only_second => :one_way
     :neither => :neither_way
     :both => {
-      if @is_duplicated(link.first) or @is_duplicated(link.second) { return :duplicate }
-      if @may_be_duplicated(link.first) or @may_be_duplicated(link.second) { return :unsure }
-      :passes
+      // Each of these looks at every device, so a good connection is spared the second pair.
+      if not @may_be_duplicated(link.first) and not @may_be_duplicated(link.second) {
+        return :passes
+      }
+
+      if @is_duplicated(link.first) or @is_duplicated(link.second) { :duplicate } else { :unsure }
     }
   }
 }
@@ -105,12 +108,13 @@ fn Rig.may_be_duplicated(self, index: Size) -> Bool {
   claim result == @may_clash(index)
 
   device = @devices[index]
-  addresses = device.address.reading.candidates()
-  for other_index, other in @devices {
-    if other_index != index
-        and addresses.any(address => other.address.reading.may_be(address))
-        and other.run == device.run {
-      return true
+  for address in device.address.reading.candidates() {
+    for other_index, other in @devices {
+      if other.address.reading.may_be(address)
+          and other_index != index
+          and other.run == device.run {
+        return true
+      }
     }
   }
 
