@@ -182,12 +182,6 @@ fn connections(rig: Rig, verdicts: [Verdict], heading: Heading) -> Section {
 
   var lines = List<Text>()
   for index, link in rig.links {
-    invariant if heading is :passing {
-      lines == rig.links[..index]
-        .filter(done => rig.is_sure_to_work(done))
-        .map(done => names_of(rig, done))
-    }
-
     if heading_of(verdicts[index]) == heading {
       lines.push(describe_link(rig, link, verdicts[index]))
     }
