@@ -44,9 +44,8 @@ fn check_rig(rig: Rig) -> u8 {
 fn main() -> u8 {
   // Apart from --help, 0 means that the sheets were read and there's nothing to query or mend.
   claim if result == 0 {
-    after cli.read<Options>(_, _, _, _, _) returned _ {
-      any sheets.load(_) returned rig { is_all_well(rig) }
-    }
+    cli.read<Options>(_, _, _, _, _) failed _
+      or any sheets.load(_) returned rig { is_all_well(rig) }
   }
 
   options = cli.read<Options>("loadin") catch e { return cli.report(e) }
