@@ -6,6 +6,7 @@
 - **Does a connection pass if one end has a duplicate address?** The spec says "only when", and doesn't say that being local is enough. It doesn't pass.
 - **How much is a ladder to be avoided, if that makes the list longer?** One change up a ladder counts as five on the floor.
 - **May a change move a device to another cable run?** No. The sheets don't say where a cable can reach, so the report asks for a cable and leaves it to the crew.
+- **Should `10.0.0.5/24` in the address column be taken as that address and mask?** It isn't. It's queried and its connections wait, but 10.0.0.5 counts as possibly in use.
 
 ## Rules that must always hold
 1. A connection passes only when each end sees the other as local, on the same cable run, however their addresses are read.
