@@ -93,6 +93,17 @@ test "an address that's written with its mask isn't given to another device" wit
   })
 }
 
+test "nor is one that's spaced out, or that touches a word" with scenarios {
+  address = each("10.  0.  0.  5", "IP10.0.0.5", "\"10,0,0,5\"", "10.5/24", "010.005")
+  rows = "Rack,{address},24,stage,no,yes,Node\n"
+    + "Node,10.0.0.1,24,stage,no,yes,\n"
+    + "Desk,2.0.0.5,24,stage,no,no,Node\n"
+  with_sheets(() => {
+    write_file("all.csv", header + rows)
+    expect run_command("all.csv").stdout.contains("change the address from 2.0.0.5 to 10.0.0.6.\n")
+  })
+}
+
 test "the report and the exit code are what the model gives" with scenarios {
   mix = each(Mix.all)
   scenarios.run(main, autostart: false, () => {
