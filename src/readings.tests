@@ -45,6 +45,28 @@ test "any address reads back as it's printed" (address: u32) {
   expect Reading.of(dotted(address)) == :plain(address)
 }
 
+// An address with any of the things that a panel or a person puts around one.
+fn labeled(address: Str) -> Text {
+  label = each("", "IP", "ip.", "IP: ", "eth0 ", "1. ", "2.0.0.1, ", "2.0.0.1 or ", "(")
+  label + address + each("", "A", ".", "/24", " 24", ":6454", ".6454", " (port 2)", "?")
+}
+
+test "an address that a person can read is kept, however it's padded, spaced or labeled" {
+  fill = each("", "0", " ", "_")
+  numbers = ["10", "101", "7", "25"].map(number => fill.repeat(3 - number.size) + number)
+  written = labeled(numbers.join(each(".", ",", " ", " . ", ".\u{a0}", "\u{200b}.", "\u{ff0e}")))
+  reading = Reading.of(written)
+  expect reading.may_be(0x0a65_0719)
+  expect reading.may_be(0x0865_0715) == (fill == "0")
+  expect reading.is_known() == ["10.101.7.25", "010.101.007.025"].has(written)
+}
+
+test "so is one that's shortened or hexadecimal" {
+  address = each("10.5", "10.0.5", "010.005", "0xa.0.0.5")
+  reading = Reading.of(each("", "IP ", "(") + address + each("", "/24", ":6454", " (old)", "."))
+  expect reading.may_be(0x0a00_0005) and not reading.is_known()
+}
+
 test "a panel's three digits are read in decimal, and in octal where they can be" {
   for number in 0..100 {
     decimal = u32(0x0a00_0000 + number)
