@@ -20,6 +20,7 @@
 - A padded address may mean its decimal number or inet_aton's octal one. Its connections pass if they work under both.
 - An address that's shortened, hexadecimal, blank or unreadable could be anything, so its connections wait on the query. inet_aton's reading of it still counts as a possible duplicate.
 - So could an address with other text beside it, such as `10.0.0.5/24` or `10.0.0.010 (old)`. Each reading of each address in that text counts as a possible duplicate, and is never suggested for another device.
+- An address in such text is any four numbers with the same mark between them, apart from spaces and underscores, as in `IP10.  0.  0.  5` or `10,0,0,5`. If there's none, a shortened or hexadecimal word with a dot in it counts, with its padding and without.
 - Masks are queried as addresses are. One that's shortened, has two readings or has a gap in its ones is unknown. A mask that's written as a length, even `024`, is decimal and isn't queried.
 - A device whose address or mask is in doubt isn't changed. If either could be anything, its peers on the same run may only have their masks widened.
 - A subnet's first and last addresses can't be a device's, except in a /31. Nor can 0.x.x.x, 127.x.x.x, or 224.0.0.0 and above. Such an address shows up only through its required connections.

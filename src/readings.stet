@@ -1,11 +1,12 @@
 // What a device may make of an address, as it's written on a sheet.
+import unicode
 import ./glibc { Glibc }
 
 pub type Reading =
   | plain(u32)                        // inet_pton and inet_aton agree
   | padded(decimal: u32, aton: u32?)  // four numbers with leading zeros, which aton reads as octal
   | irregular(aton: u32)              // only aton takes it, as when it's shortened or hexadecimal
-  | annotated(List<u32>)              // addresses among other text, as in 10.0.0.5/24
+  | annotated(List<u32>)              // what a person may read, as in 10.0.0.5/24 or 10,0,0,5
   | unreadable
 
 pub fn Reading.of(written: Str) -> Reading {
@@ -31,15 +32,48 @@ fn compare(pton: u32?, aton: u32?, decimal: u32?) -> Reading {
   if aton is some(address) { :irregular(address) } else { :unreadable }
 }
 
-// Every reading of each word that's an address. The parsers would refuse or ignore these, but a
-// person would take them for what the device has.
+// Every reading of each address in the text. The parsers would refuse or ignore these, but a person
+// would take them for what the device has.
 fn addresses_within(written: Str) -> List<u32> {
-  words =
-    written.bytes.split_where(byte => not (byte.is_digit() or byte.is_letter() or byte == '.'))
-  words.flat_map(word => {
-    reading = read_whole(word.utf8_lossy().trim_chars("."))
-    if reading.is_known() { reading.candidates() } else { [] }
-  })
+  full = groups_of_four(written).flat_map(group => read_whole(group).candidates())
+
+  // The start of "192.168.  1.  5" isn't a shortened address.
+  if full.is_empty() { irregular_within(written) } else { full }
+}
+
+// Each four numbers in a row that have the same mark between them, written out with dots.
+fn groups_of_four(written: Str) -> List<Text> {
+  text = unicode.trim_where(written, char => not char.is_digit())
+  numbers = pieces_of(text, char => char.is_digit())
+  marks = pieces_of(text, char => not char.is_digit()).map(gap => unicode.trim_where(gap, is_fill))
+
+  var groups = List<Text>()
+  for start in 0..numbers.size - 3 {
+    if marks[start..start + 3].all(mark => mark == marks[start]) {
+      groups.push(numbers[start..start + 4].join("."))
+    }
+  }
+
+  groups
+}
+
+// What a panel pads a number with in place of zeros, or what comes along unseen when it's pasted.
+fn is_fill(char: Char) -> Bool {
+  char.is_space() or char == '_' or unicode.is_default_ignorable(char)
+}
+
+// What inet_aton makes of each word that has a dot inside it, with its padding and without.
+fn irregular_within(written: Str) -> List<u32> {
+  pieces_of(written, char => char is '0'..='9' | 'a'..='z' | 'A'..='Z' | '.')
+    .map(word => word.trim_chars("."))
+    .filter(word => word.has('.'))
+    .flat_map(word => [Glibc.inet_aton(unpadded(word)), Glibc.inet_aton(word)])
+    .filter_map(address => address)
+}
+
+// The longest stretches of text in which every character is wanted.
+fn pieces_of(text: Str, is_wanted: fn(Char) -> Bool) -> List<Str> {
+  unicode.split_where(text, char => not is_wanted(char)).filter(piece => not piece.is_empty())
 }
 
 fn with_mentions(whole: Reading, mentioned: [u32]) -> Reading {

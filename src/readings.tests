@@ -35,9 +35,14 @@ test "an address among other text is kept, and isn't trusted" {
 expect Reading.of("10.0.0.010 (old)") == :annotated([0x0a00_000a, 0x0a00_0008])
 expect Reading.of("10.0.0.1 or 10.0.0.2") == :annotated([0x0a00_0001, 0x0a00_0002])
 expect Reading.of("10.1 or 10.0.0.2") == :annotated([0x0a00_0002, 0x0a00_0001])
+expect Reading.of("10.0.0.1.2") == :annotated([0x0a00_0001, 0x0000_0102])
+expect Reading.of("010.005") == :annotated([0x0a00_0005, 0x0800_0005])
+
+// A number that's beside an address, or a part of one, doesn't make another.
+expect Reading.of("eth0 192.168.  1.  5/24") == :annotated([0xc0a8_0105])
 
 test "anything else is unreadable" {
-  written = each("", "DHCP", "10.0.0.256", "10.0.0.1.2", "10..0.1", "1O.0.0.1", "::1")
+  written = each("", "DHCP", "10.0.0.256", "10..0.1", "1O.0.0.1", "::1")
   expect Reading.of(written) == :unreadable
 }
 

@@ -149,7 +149,7 @@ fn query(device: Device, what: Str, entry: Entry) -> Text {
     :irregular(aton) =>
       "isn't four decimal numbers. inet_aton reads it as {dotted(aton)}, and inet_pton refuses it"
     :annotated(addresses) =>
-      "may mean {addresses.map(dotted).join(" or ")}, but inet_pton refuses the other text in it"
+      "may mean {addresses.map(dotted).join(" or ")}, but inet_pton refuses it as it's written"
     :unreadable => "can't be read by inet_aton or inet_pton"
   }
 

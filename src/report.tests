@@ -8,7 +8,7 @@ table Doubt    | device: Str            | query: Str {
   same_number  | "10.0.0.001/8"         | `the address "10.0.0.001" is 10.0.0.1 to inet_aton, but inet_pton refuses it.`
   not_octal    | "10.0.0.090/8"         | `the address "10.0.0.090" looks like 10.0.0.90, but inet_aton and inet_pton refuse it.`
   shortened    | "10.1.5/8"             | `the address "10.1.5" isn't four decimal numbers. inet_aton reads it as 10.1.0.5, and inet_pton refuses it.`
-  with_port    | "10.0.0.010:6454/8"    | `the address "10.0.0.010:6454" may mean 10.0.0.10 or 10.0.0.8, but inet_pton refuses the other text in it.`
+  with_port    | "10.0.0.010:6454/8"    | `the address "10.0.0.010:6454" may mean 10.0.0.10 or 10.0.0.8, but inet_pton refuses it as it's written.`
   word         | "DHCP/8"               | `the address "DHCP" can't be read by inet_aton or inet_pton.`
   blank        | "10.0.0.1/"            | "the mask is blank."
   gap          | "10.0.0.1/255.0.255.0" | `the mask "255.0.255.0" isn't a row of ones and then zeros, so devices may treat it differently.`
