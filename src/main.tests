@@ -61,6 +61,19 @@ test "a missing cable exits with 1, though nothing else is wrong" with scenarios
   })
 }
 
+test "a cable isn't asked for if it would make a duplicate" with scenarios {
+  rows = "Node,10.0.0.2,8,stage,no,no,\n"
+    + "Rack,10.0.0.3,8,pit,no,yes,Desk;Panel\n"
+    + "Panel,10.0.0.1,8,pit,no,yes,\n"
+  with_sheets(() => {
+    write_file("house.csv", header + rows)
+    expect run_command("tour.csv house.csv").stdout.contains("""
+      Left to sort out
+        Rack and Desk: don't join pit and stage yet, since Desk on stage and Panel on pit could clash at 10.0.0.1. Give the runs that you'd join one name, and check again.
+      """)
+  })
+}
+
 test "a duplicate is found on the last of several sheets" with scenarios {
   with_sheets(() => {
     write_file("rental.csv", "{header}Hazer,10.0.0.2,8,STAGE,no,no,\n")
