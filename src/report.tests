@@ -1,3 +1,4 @@
+import random
 import ./fixtures { device, rig_of }
 import ./search
 
@@ -97,4 +98,52 @@ test "so is a duplicate between locked devices" {
       10.0.0.1 on stage: d0, d1: each is locked, so ask the house.
       d0 and d1: sort out the duplicate address.
     """)
+}
+
+// The rig once the two runs are patched together, with all that's already patched to them.
+fn patched(rig: Rig, link: Link) -> Rig {
+  kept = rig.devices[link.first].run
+  lost = rig.devices[link.second].run
+  devices = rig.devices.map(one => if one.run == lost { Device { ..one, run: kept } } else { one })
+  Rig { ..rig, devices }
+}
+
+fn random_rig_on_four_runs(seed: Int) -> Rig {
+  addresses = ["10.0.0.1", "10.0.0.2", "10.0.0.3", "10.0.0.4", "10.0.0.8", "10.0.0.010", "2.0.0.1"]
+  var rng = random.new(u64(seed)), rows = List<Text>(), links = List<(Size, Size)>()
+  for index in 0..2 + rng.below(6) {
+    lock = if rng.below(2) == 0 { "locked" } else { "" }
+    rows.push("{addresses[rng.below(addresses.size)]}/8 @run{rng.below(4)} {lock}")
+    if index > 0 and rng.below(3) > 0 { links.push((index, rng.below(index))) }
+  }
+
+  rig_of(rows.map(row => row[..]), links)
+}
+
+// How many pairs of devices may clash.
+fn clash_count(rig: Rig) -> Int {
+  rig.duplicates().sum(found => found.holders.size * (found.holders.size - 1) / 2)
+}
+
+test "the cables that are asked for do no harm, and a cable that's all that's asked for is enough" {
+  for seed in 0..2000 {
+    plan = search.suggest(random_rig_on_four_runs(seed))
+    text = Report.of(plan).text()
+    before = plan.after()
+    var after = copy before, with_every_cable = copy before
+    for link in before.links {
+      with_every_cable = patched(with_every_cable, link)
+      if text.contains("{names_of(before, link)}: they need a cable") {
+        after = patched(after, link)
+      }
+    }
+
+    expect clash_count(after) == clash_count(before)
+    if clash_count(with_every_cable) == clash_count(before) { expect after == with_every_cable }
+    for link in before.links {
+      runs = "{before.devices[link.first].run} and {before.devices[link.second].run}"
+      is_promised = text.contains("{names_of(before, link)}: they need a cable between {runs}.\n")
+      if is_promised or before.verdict(link) is :passes { expect after.verdict(link) == :passes }
+    }
+  }
 }
