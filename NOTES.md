@@ -15,6 +15,7 @@
 4. I'm never told to change locked equipment.
 5. The changes never break a required connection that worked, or one that may be working behind a queried address.
 6. I'm never told to give a device an address that another one has.
+7. I'm never told to lay cables that, alone or together, would make a duplicate once the changes are made.
 
 ## Other rules
 - A padded address may mean its decimal number or inet_aton's octal one. Its connections pass if they work under both.
@@ -24,7 +25,7 @@
 - Masks are queried as addresses are. One that's shortened, has two readings or has a gap in its ones is unknown. A mask that's written as a length, even `024`, is decimal and isn't queried.
 - A device whose address or mask is in doubt isn't changed. If either could be anything, its peers on the same run may only have their masks widened.
 - A subnet's first and last addresses can't be a device's, except in a /31. Nor can 0.x.x.x, 127.x.x.x, or 224.0.0.0 and above. Such an address shows up only through its required connections.
-- The same address on two separate runs isn't a duplicate.
+- The same address on two separate runs isn't a duplicate. If the cables that connections need would join those runs, the report warns against each cable of that network, and names one such clash. It also says if a cable alone wouldn't make its connection pass.
 - Mending more problems comes first, then less effort, and then changing a mask rather than an address.
 - A suggested address is on no sheet, on any run, and doesn't end in 0 or 255. It keeps the device's last number if that's free and fits the subnet.
 - No mask is widened past 255.0.0.0.

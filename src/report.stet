@@ -1,4 +1,5 @@
 // Puts what was found into words for the crew.
+import ./cables { Cabled }
 import ./devices { Device, Entry }
 import ./plans { Plan }
 import ./readings { dotted }
@@ -292,12 +293,13 @@ fn describe_leftovers(after: Rig, verdicts: [Verdict]) -> List<Text> {
     lines.push("{describe_duplicate(after, duplicate)}: {remedy}.")
   }
 
+  cabled = Cabled.of(after)
   for index, link in after.links {
     first = after.devices[link.first]
     second = after.devices[link.second]
     remedy: Text = match verdicts[index] {
       :passes => continue
-      :separate_runs => "they need a cable between {first.run} and {second.run}"
+      :separate_runs => cable_advice(after, cabled, link)
       :duplicate => "sort out the duplicate address"
       :unsure => answer_the_query
       :one_way | :neither_way => remedy_for([first, second])
@@ -308,6 +310,21 @@ fn describe_leftovers(after: Rig, verdicts: [Verdict]) -> List<Text> {
 
   lines
 }
+
+fn cable_advice(rig: Rig, cabled: Cabled, link: Link) -> Text {
+  runs = "{rig.devices[link.first].run} and {rig.devices[link.second].run}"
+  next_step = "Give the runs that you'd join one name, and check again"
+  if cabled.clash_near(link.first) is some(clash) {
+    pair = "{with_run(rig.devices[clash.first])} and {with_run(rig.devices[clash.second])}"
+    reason = "{pair} could clash at {dotted(clash.address)}"
+    return "don't join {runs} yet, since {reason}. {next_step}"
+  }
+
+  if cabled.rig.verdict(link) is :passes { return "they need a cable between {runs}" }
+  "they need a cable between {runs}, but wouldn't pass with that alone. {next_step}"
+}
+
+fn with_run(device: Device) -> Text { "{device.name} on {device.run}" }
 
 const answer_the_query = "answer the query, and check again"
 

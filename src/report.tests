@@ -78,11 +78,12 @@ test "changes on the floor are listed first" {
   ]
 }
 
-table Leftover | first: Str           | second: Str        | remedy: Str {
-  runs         | "10.0.0.1/8"         | "10.0.0.2/8 @pit"  | "they need a cable between stage and pit"
-  locked       | "10.0.0.1/8 locked"  | "2.0.0.2/8 locked" | "each is locked, so ask the house"
-  query        | "10.0.0.1/8"         | "010.0.0.2/8"      | "answer the query, and check again"
-  no_room      | "10.0.0.1/32 locked" | "2.0.0.2/8"        | "no change was found that's safe for the other connections"
+table Leftover   | first: Str           | second: Str        | remedy: Str {
+  runs           | "10.0.0.1/8"         | "10.0.0.2/8 @pit"  | "they need a cable between stage and pit"
+  more_than_runs | "10.0.0.1/8"         | "2.0.0.2/8 @pit"   | "they need a cable between stage and pit, but wouldn't pass with that alone. Give the runs that you'd join one name, and check again"
+  locked         | "10.0.0.1/8 locked"  | "2.0.0.2/8 locked" | "each is locked, so ask the house"
+  query          | "10.0.0.1/8"         | "010.0.0.2/8"      | "answer the query, and check again"
+  no_room        | "10.0.0.1/32 locked" | "2.0.0.2/8"        | "no change was found that's safe for the other connections"
 }
 
 test "what the changes don't mend is listed, with what to do" {
