@@ -68,3 +68,11 @@ test "a mistake in a row names its line" {
   expect mistake_in("{header}Desk,10.0.0.1,8,stage,no,no,\n{bad.row}\n")
     == "tour.csv, line 3: {bad.problem}"
 }
+
+test "two ditto marks don't hide the row between them" {
+  rows = "Desk,10.0.0.1,8,stage,no,no,,rented\n"
+    + "Node,10.0.0.2,8,stage,no,no,,\"\n"
+    + "Rack,10.0.0.1,8,stage,no,yes,,\"\n"
+  expect mistake_in(header.replace("\n", ",notes\n") + rows)
+    == "tour.csv, line 3: a quote or a ditto mark here hides the next row inside a cell"
+}
