@@ -76,3 +76,27 @@ test "two ditto marks don't hide the row between them" {
   expect mistake_in(header.replace("\n", ",notes\n") + rows)
     == "tour.csv, line 3: a quote or a ditto mark here hides the next row inside a cell"
 }
+
+test "wherever two stray quotes are, a sheet is refused or has all of its devices" {
+  names = each(["notes"] + columns, columns + ["notes"], ["notes"] + columns.reversed())
+  var cells = copy names
+  for number in 1..=3 {
+    row: List<Text> = ["d{number}", "10.0.0.{number}", "8", "stage", "No", " y", ""]
+    cells.append(names.map(name => columns.find(name).map(at => copy row[at]) else "rented"))
+  }
+
+  last = each(1..cells.size)
+  first = each(0..last)
+  is_ditto = each(true, false)
+  cells[first] = if is_ditto { "\"" } else { "\"{cells[first]}" }
+  cells[last] = if is_ditto { "\"" } else { "{cells[last]}\"" }
+  text = cells.chunks(names.size).map(row => row.join(",")).join(each("\n", "\r\n"))
+  rig = load_text(text) catch _ { return }
+  expect rig.devices.size == 3
+}
+
+test "a note may have several lines" {
+  note = each("spare?\nyes", "universes 1, 2, 3, 4, 5\nand 6, 7, 8, 9, 10")
+  text = header.replace("\n", ",notes\n") + "Desk,10.0.0.1,8,stage,no,no,,\"{note}\"\n"
+  expect load_text(text).devices == [device("10.0.0.1/8", "Desk")]
+}
