@@ -32,6 +32,7 @@ pub fn load(sheets: [Sheet]) -> Rig {
 
 fn read_rows(sheet: Sheet) -> List<Row> {
   var reader = csv.named_reader(sheet.text, ',')
+  refuse_hidden_rows(sheet, reader.line, reader.names)
   reader.rename_columns(name => unicode.name_key(name))
   if columns.first_where(column => not reader.names.has(column)) is some(missing) {
     fail Mistake { sheet: sheet.name, line: reader.line, problem: "there's no {missing} column" }
@@ -39,6 +40,8 @@ fn read_rows(sheet: Sheet) -> List<Row> {
 
   var rows = List<Row>()
   while reader.next() {
+    refuse_hidden_rows(sheet, reader.line, reader.row)
+
     // A spreadsheet saves an empty row as a line of commas.
     if reader.row.all(cell => unicode.trim(cell).is_empty()) { continue }
     device = read_device(reader) catch BadCell(e) {
@@ -55,6 +58,20 @@ fn read_rows(sheet: Sheet) -> List<Row> {
   }
 
   rows
+}
+
+// CSV takes all that's between two quotes for one cell, even if they were meant as ditto marks.
+fn refuse_hidden_rows(sheet: Sheet, line: Int, cells: [Text]) {
+  if cells.any(cell => holds_a_row(cell)) {
+    problem = "a quote or a ditto mark here hides the next row inside a cell"
+    fail Mistake { sheet: sheet.name, line, problem }
+  }
+}
+
+fn holds_a_row(cell: Str) -> Bool {
+  if not cell.has('\n') { return false }
+  parts = cell.split_in(ascii_set(",\n"))
+  parts.size >= columns.size and parts.any(part => answer_in(part) is not none)
 }
 
 type BadCell { problem: Text }
@@ -82,10 +99,14 @@ fn filled_cell(reader: csv.Reader, column: Str) -> Text {
 
 // A blank isn't taken for no, or one that was overlooked would unlock a device.
 fn yes_or_no(reader: csv.Reader, column: Str) -> Bool {
-  match cell(reader, column).lower_ascii() {
+  answer_in(cell(reader, column)) else fail BadCell { problem: "{column} has to be yes or no" }
+}
+
+fn answer_in(text: Str) -> Bool? {
+  match unicode.trim(text).lower_ascii() {
     "yes" | "y" => true
     "no" | "n" => false
-    else => fail BadCell { problem: "{column} has to be yes or no" }
+    else => none
   }
 }
 
