@@ -100,3 +100,8 @@ test "a note may have several lines" {
   text = header.replace("\n", ",notes\n") + "Desk,10.0.0.1,8,stage,no,no,,\"{note}\"\n"
   expect load_text(text).devices == [device("10.0.0.1/8", "Desk")]
 }
+
+test "a second space in a run's name doesn't hide a duplicate" {
+  rows = "Desk,10.0.0.1,8,Front of house,no,no,\nNode,10.0.0.1,8,Front  of house,no,yes,\n"
+  expect load_text(header + rows).duplicates().size == 1
+}
