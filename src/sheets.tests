@@ -105,3 +105,27 @@ test "a second space in a run's name doesn't hide a duplicate" {
   rows = "Desk,10.0.0.1,8,Front of house,no,no,\nNode,10.0.0.1,8,Front  of house,no,yes,\n"
   expect load_text(header + rows).duplicates().size == 1
 }
+
+// Every way to write these two words that looks much the same on a sheet.
+fn lookalike(first: Str, second: Str) -> Text {
+  edge = each("", " ", "\u{200b}", " \u{feff} ")
+  edge + first + each(" ", "  ", "\t", "\n", "\u{a0}", "\u{2009}", "\u{ad} ") + second + edge
+}
+
+test "runs and names that differ only in spacing or in unseen characters are the same" {
+  text = lookalike("Stage", "left")
+  rig = load_text(
+    "{header}Stage left,10.0.0.1,8,Stage left,no,no,\nNode,10.0.0.2,8,\"{text}\",no,no,\"{text}\"\n"
+  )
+  expect rig.links.map(link => rig.verdict(link)) == [:passes]
+}
+
+test "runs that can be told apart stay separate" {
+  rows = "Desk,10.0.0.1,8,LX 1 2,no,no,\nNode,10.0.0.1,8,{each("LX 12", "LX 1-2")},no,no,\n"
+  expect load_text(header + rows).duplicates().is_empty()
+}
+
+test "a run that looks blank is blank" {
+  expect mistake_in("{header}Desk,10.0.0.1,8,\"{lookalike("", "")}\",no,no,\n")
+    == "tour.csv, line 2: the run is blank"
+}
