@@ -29,6 +29,6 @@
 - Mending more problems comes first, then less effort, and then changing a mask rather than an address.
 - A suggested address is on no sheet, on any run, and doesn't end in 0 or 255. It keeps the device's last number if that's free and fits the subnet.
 - No mask is widened past 255.0.0.0.
-- Names, runs and headings match whatever their case and outer spaces. `y` and `n` do for `yes` and `no`, and a blank doesn't.
+- Names, runs and headings match whatever their case, outer spaces and invisible characters, and any space between words counts as one. `y` and `n` do for `yes` and `no`, and a blank doesn't.
 - A cell that looks as if it holds a row stops the check with 2, since two ditto marks make CSV hide the row between them. That's a cell with a line break and seven or more parts between commas and breaks, of which one is a yes or a no.
 - A connection to a name that's on no sheet, or from a device to itself, stops the check with 2.

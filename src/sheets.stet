@@ -33,7 +33,7 @@ pub fn load(sheets: [Sheet]) -> Rig {
 fn read_rows(sheet: Sheet) -> List<Row> {
   var reader = csv.named_reader(sheet.text, ',')
   refuse_hidden_rows(sheet, reader.line, reader.names)
-  reader.rename_columns(name => unicode.name_key(name))
+  reader.rename_columns(name => key_of(name))
   if columns.first_where(column => not reader.names.has(column)) is some(missing) {
     fail Mistake { sheet: sheet.name, line: reader.line, problem: "there's no {missing} column" }
   }
@@ -93,7 +93,7 @@ fn cell(reader: csv.Reader, column: Str) -> Text {
 
 fn filled_cell(reader: csv.Reader, column: Str) -> Text {
   text = cell(reader, column)
-  if text.is_empty() { fail BadCell { problem: "the {column} is blank" } }
+  if key_of(text).is_empty() { fail BadCell { problem: "the {column} is blank" } }
   text
 }
 
@@ -110,11 +110,17 @@ fn answer_in(text: Str) -> Bool? {
   }
 }
 
+// Names, runs and headings match whatever their case, their spacing and any unseen characters.
+fn key_of(name: Str) -> Text {
+  visible = unicode.split_where(name, unicode.is_default_ignorable).join("")
+  unicode.name_key(unicode.words(visible).join(" "))
+}
+
 // Gives each run the spelling that it first had, so that "Stage" and "stage" compare equal.
 fn devices_of(rows: [Row]) -> List<Device> {
   var spellings = Map<Text, Text>(), devices = List<Device>()
   for row in rows {
-    run = spellings.get_or_insert(unicode.name_key(row.device.run), row.device.run)
+    run = spellings.get_or_insert(key_of(row.device.run), row.device.run)
     devices.push(Device { ..row.device, run })
   }
 
@@ -124,7 +130,7 @@ fn devices_of(rows: [Row]) -> List<Device> {
 fn positions_by_name(rows: [Row]) -> Map<Text, Size> {
   var positions = Map<Text, Size>()
   for index, row in rows {
-    key = unicode.name_key(row.device.name)
+    key = key_of(row.device.name)
     if positions.get(key) is some(earlier) {
       place = "{rows[earlier].sheet}, line {rows[earlier].line}"
       fail row.mistake("{row.device.name} is already the name of a device at {place}")
@@ -141,7 +147,7 @@ fn links_of(rows: [Row]) -> List<Link> {
   var links = List<Link>(), pairs = Set<(Size, Size)>()
   for first, row in rows {
     for name in row.needs {
-      second = positions.get(unicode.name_key(name))
+      second = positions.get(key_of(name))
         else fail row.mistake("{row.device.name} needs {name}, which isn't on any sheet")
       if second == first { fail row.mistake("{row.device.name} needs itself") }
       if pairs.add((min(first, second), max(first, second))) { links.push(Link { first, second }) }
