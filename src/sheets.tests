@@ -91,8 +91,7 @@ test "wherever two stray quotes are, a sheet is refused or has all of its device
   cells[first] = if is_ditto { "\"" } else { "\"{cells[first]}" }
   cells[last] = if is_ditto { "\"" } else { "{cells[last]}\"" }
   text = cells.chunks(names.size).map(row => row.join(",")).join(each("\n", "\r\n"))
-  rig = load_text(text) catch _ { return }
-  expect rig.devices.size == 3
+  expect mistake_in(text) != "none" or load_text(text).devices.size == 3
 }
 
 test "a note may have several lines" {
