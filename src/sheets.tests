@@ -128,3 +128,8 @@ test "a run that looks blank is blank" {
   expect mistake_in("{header}Desk,10.0.0.1,8,\"{lookalike("", "")}\",no,no,\n")
     == "tour.csv, line 2: the run is blank"
 }
+
+test "two columns of notes may have the same heading" {
+  text = header.replace("\n", ",Notes,Notes\n") + "Desk,10.0.0.1,8,stage,no,no,,rented,spare\n"
+  expect load_text(text).devices == [device("10.0.0.1/8", "Desk")]
+}
