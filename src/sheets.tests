@@ -133,3 +133,15 @@ test "two columns of notes may have the same heading" {
   text = header.replace("\n", ",Notes,Notes\n") + "Desk,10.0.0.1,8,stage,no,no,,rented,spare\n"
   expect load_text(text).devices == [device("10.0.0.1/8", "Desk")]
 }
+
+test "other columns never change the rig, wherever they are" {
+  var names = copy columns, row: List<Text> = ["Desk", "10.0.0.1", "8", "stage", "no", "no", ""]
+  for _ in 0..2 {
+    at = each(0..=names.size)
+    names.insert(at, each("", "Port", " port", "locked by"))
+    row.insert(at, "yes")
+  }
+
+  expect load_text("{names.join(",")}\n{row.join(",")}\n")
+    == Rig { devices: [device("10.0.0.1/8", "Desk")], links: [] }
+}
