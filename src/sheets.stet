@@ -30,29 +30,35 @@ pub fn load(sheets: [Sheet]) -> Rig {
   Rig { devices: devices_of(rows), links: links_of(rows) }
 }
 
-fn read_rows(sheet: Sheet) -> List<Row> {
-  var reader = csv.named_reader(sheet.text, ',')
-  refuse_hidden_rows(sheet, reader.line, reader.names)
-  reader.rename_columns(name => key_of(name))
-  if columns.first_where(column => not reader.names.has(column)) is some(missing) {
-    fail Mistake { sheet: sheet.name, line: reader.line, problem: "there's no {missing} column" }
-  }
+// A mistake in the line that's being read.
+type BadLine { problem: Text }
 
+// csv.named_reader would refuse a repeated heading even on columns that are ignored.
+fn read_rows(sheet: Sheet) -> List<Row> {
+  var reader = csv.reader(sheet.text, ',')
+  read_lines(sheet, edit reader) catch BadLine(e) {
+    fail Mistake { sheet: sheet.name, line: reader.line, problem: e.problem }
+  }
+}
+
+fn read_lines(sheet: Sheet, edit reader: csv.Reader) -> List<Row> {
+  headings = read_headings(if reader.next() { reader.row } else { [] })
   var rows = List<Row>()
   while reader.next() {
-    refuse_hidden_rows(sheet, reader.line, reader.row)
+    if reader.row.size != headings.size {
+      fail BadLine { problem: "a row has a different number of cells than the header" }
+    }
+
+    refuse_hidden_rows(reader.row)
 
     // A spreadsheet saves an empty row as a line of commas.
     if reader.row.all(cell => unicode.trim(cell).is_empty()) { continue }
-    device = read_device(reader) catch BadCell(e) {
-      fail Mistake { sheet: sheet.name, line: reader.line, problem: e.problem }
-    }
-
-    needs = cell(reader, "needs").split(';').map(name => copy unicode.trim(name))
+    line = Line { headings, cells: reader.row }
+    needs = cell(line, "needs").split(';').map(name => copy unicode.trim(name))
     rows.push(Row {
       sheet: sheet.name,
       line: reader.line,
-      device,
+      device: read_device(line),
       needs: needs.filter(name => not name.is_empty()),
     })
   }
@@ -60,11 +66,22 @@ fn read_rows(sheet: Sheet) -> List<Row> {
   rows
 }
 
+fn read_headings(cells: [Text]) -> List<Text> {
+  refuse_hidden_rows(cells)
+  headings = cells.map(cell => key_of(cell))
+  for column in columns {
+    count = headings.count(heading => heading == column)
+    if count == 0 { fail BadLine { problem: "there's no {column} column" } }
+    if count > 1 { fail BadLine { problem: "two columns have the same name" } }
+  }
+
+  headings
+}
+
 // CSV takes all that's between two quotes for one cell, even if they were meant as ditto marks.
-fn refuse_hidden_rows(sheet: Sheet, line: Int, cells: [Text]) {
+fn refuse_hidden_rows(cells: [Text]) {
   if cells.any(cell => holds_a_row(cell)) {
-    problem = "a quote or a ditto mark here hides the next row inside a cell"
-    fail Mistake { sheet: sheet.name, line, problem }
+    fail BadLine { problem: "a quote or a ditto mark here hides the next row inside a cell" }
   }
 }
 
@@ -74,32 +91,33 @@ fn holds_a_row(cell: Str) -> Bool {
   parts.size >= columns.size and parts.any(part => answer_in(part) is not none)
 }
 
-type BadCell { problem: Text }
+type Line { headings: [Text], cells: [Text] }
 
-fn read_device(reader: csv.Reader) -> Device {
+fn read_device(line: Line) -> Device {
   Device {
-    name: filled_cell(reader, "name"),
-    address: Entry.of_address(cell(reader, "address")),
-    mask: Entry.of_mask(cell(reader, "mask")),
-    run: filled_cell(reader, "run"),
-    needs_ladder: yes_or_no(reader, "ladder"),
-    is_locked: yes_or_no(reader, "locked"),
+    name: filled_cell(line, "name"),
+    address: Entry.of_address(cell(line, "address")),
+    mask: Entry.of_mask(cell(line, "mask")),
+    run: filled_cell(line, "run"),
+    needs_ladder: yes_or_no(line, "ladder"),
+    is_locked: yes_or_no(line, "locked"),
   }
 }
 
-fn cell(reader: csv.Reader, column: Str) -> Text {
-  unicode.trim(reader.get(column) else panic("read_rows has checked the header"))
+fn cell(line: Line, column: Str) -> Text {
+  at = line.headings.find(column) else panic("read_headings has checked the header")
+  unicode.trim(line.cells[at])
 }
 
-fn filled_cell(reader: csv.Reader, column: Str) -> Text {
-  text = cell(reader, column)
-  if key_of(text).is_empty() { fail BadCell { problem: "the {column} is blank" } }
+fn filled_cell(line: Line, column: Str) -> Text {
+  text = cell(line, column)
+  if key_of(text).is_empty() { fail BadLine { problem: "the {column} is blank" } }
   text
 }
 
 // A blank isn't taken for no, or one that was overlooked would unlock a device.
-fn yes_or_no(reader: csv.Reader, column: Str) -> Bool {
-  answer_in(cell(reader, column)) else fail BadCell { problem: "{column} has to be yes or no" }
+fn yes_or_no(line: Line, column: Str) -> Bool {
+  answer_in(cell(line, column)) else fail BadLine { problem: "{column} has to be yes or no" }
 }
 
 fn answer_in(text: Str) -> Bool? {
