@@ -148,3 +148,8 @@ test "the cables that are asked for do no harm, and a cable that's all that's as
     }
   }
 }
+
+test "other connections aren't blamed where there are none" {
+  text = report_on(rig_of(["10.0.0.1/32", "2.0.0.2/32"], [(0, 1)])).text()
+  expect text.contains("  d0 and d1: no safe change was found, though there may be one.\n")
+}
