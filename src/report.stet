@@ -331,5 +331,5 @@ const answer_the_query = "answer the query, and check again"
 fn remedy_for(devices: [Device]) -> Text {
   if devices.any(device => device.setting() is none) { return answer_the_query }
   if devices.all(device => device.is_locked) { return "each is locked, so ask the house" }
-  "no change was found that's safe for the other connections"
+  "no safe change was found, though there may be one"
 }

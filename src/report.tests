@@ -83,7 +83,7 @@ table Leftover   | first: Str           | second: Str        | remedy: Str {
   more_than_runs | "10.0.0.1/8"         | "2.0.0.2/8 @pit"   | "they need a cable between stage and pit, but wouldn't pass with that alone. Give the runs that you'd join one name, and check again"
   locked         | "10.0.0.1/8 locked"  | "2.0.0.2/8 locked" | "each is locked, so ask the house"
   query          | "10.0.0.1/8"         | "010.0.0.2/8"      | "answer the query, and check again"
-  no_room        | "10.0.0.1/32 locked" | "2.0.0.2/8"        | "no change was found that's safe for the other connections"
+  no_room        | "10.0.0.1/32 locked" | "2.0.0.2/8"        | "no safe change was found, though there may be one"
 }
 
 test "what the changes don't mend is listed, with what to do" {
