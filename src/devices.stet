@@ -1,6 +1,7 @@
 // One row of an address sheet: a device, or one port of a device that has several.
 import ./readings { Reading, dotted }
 import ./subnets { Prefix, Setting, mask_of, prefix_of }
+import ./glibc { Glibc }
 
 // An address or a mask.
 pub data Entry { written: Text, reading: Reading }
@@ -14,7 +15,15 @@ pub data Device {
   is_locked: Bool,
 }
 
-pub fn Entry.of_address(written: Str) -> Entry { Entry { written, reading: Reading.of(written) } }
+pub fn Entry.of_address(written: Str) -> Entry {
+  // It's plain only if both parsers read this very text as that address.
+  claim if result.reading is :plain(address) {
+    Glibc.inet_pton(written) returned some(address)
+      and Glibc.inet_aton(written) returned some(address)
+  }
+
+  Entry { written, reading: Reading.of(written) }
+}
 
 // Some panels show a mask as its length, such as 24 or /24.
 pub fn Entry.of_mask(written: Str) -> Entry {

@@ -10,6 +10,11 @@ pub type Reading =
   | unreadable
 
 pub fn Reading.of(written: Str) -> Reading {
+  claim if result is :plain(address) {
+    Glibc.inet_pton(written) returned some(address)
+      and Glibc.inet_aton(written) returned some(address)
+  }
+
   whole = read_whole(written)
   if whole.is_known() { whole } else { with_mentions(whole, addresses_within(written)) }
 }
@@ -22,6 +27,9 @@ fn read_whole(written: Str) -> Reading {
 fn compare(pton: u32?, aton: u32?, decimal: u32?) -> Reading {
   claim (result is :plain(_)) == (pton is not none and pton == aton)
   claim if result is :plain(address) { pton == address }
+
+  // What only inet_aton takes is never trusted.
+  claim if result.is_known() { pton is not none or decimal is not none }
 
   // No parser's answer is dropped.
   claim if aton is some(address) { result.candidates().has(address) }
