@@ -17,6 +17,8 @@ type Files = List<cli.File> where it.size > 0
 Options is cli.Cli { sheets as "SHEET" }
 
 fn read_sheets(files: [cli.File]) -> List<Sheet> {
+  claim if succeeds { result.size == files.size }
+
   files.map(file => Sheet { name: file.text(), text: io.read_text(file.path()) })
 }
 
@@ -46,6 +48,13 @@ fn main() -> u8 {
   claim if result == 0 {
     cli.read<Options>(_, _, _, _, _) failed _
       or any sheets.load(_) returned rig { is_all_well(rig) }
+  }
+
+  // No sheet on the command line is left out.
+  claim before sheets.load(loaded) {
+    any cli.read<Options>(_, _, _, _, _) returned given {
+      read_sheets(given.sheets) returned loaded
+    }
   }
 
   options = cli.read<Options>("loadin") catch e { return cli.report(e) }
