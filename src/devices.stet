@@ -35,7 +35,14 @@ pub fn Entry.of_mask(written: Str) -> Entry {
   Entry { written, reading: Reading.of(written) }
 }
 
-pub fn Device.prefix(self) -> Prefix? { prefix_of(try @mask.reading.only()) }
+pub fn Device.prefix(self) -> Prefix? {
+  // A mask is unknown only if it's in doubt or has a gap in its ones.
+  claim if result is none {
+    every prefix in 0..33 { @mask.reading.only() != mask_of(prefix) }
+  }
+
+  prefix_of(try @mask.reading.only())
+}
 
 // Every setting that the device may have. It's empty if the sheet doesn't tell, and the device may
 // then have any.

@@ -29,6 +29,7 @@ fn report_error(exit_code: u8, message: Str) -> u8 {
 // Prints the report, and returns the exit code.
 fn check_rig(rig: Rig) -> u8 {
   claim if result == 0 { is_all_well(rig) }
+  claim if result == 1 { not is_all_well(rig) or not rig.duplicates().is_empty() }
 
   // With 0 or 1, the crew has seen the whole report on this rig, and nothing else.
   claim if result <= 1 {

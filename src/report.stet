@@ -13,13 +13,15 @@ spec fn Report.under(self, heading: Heading) -> [Text] {
   @sections.flat_map(section => if section.heading == heading { section.lines } else { [] })
 }
 
+spec fn is_plain(device: Device) -> Bool {
+  device.address.reading is :plain(_)
+    and device.mask.reading is :plain(_)
+    and device.prefix() is not none
+}
+
 // There's nothing for the crew to query or mend.
 pub spec fn is_all_well(rig: Rig) -> Bool {
-  every device in rig.devices {
-    device.address.reading is :plain(_)
-      and device.mask.reading is :plain(_)
-      and device.prefix() is not none
-  }
+  every device in rig.devices { is_plain(device) }
     and every index in 0..rig.devices.size { not rig.may_clash(index) }
     and every link in rig.links { rig.is_sure_to_work(link) }
 }
@@ -53,7 +55,7 @@ spec fn is_allowed_change(plan: Plan, line: Text) -> Bool {
 
 pub fn Report.of(plan: Plan) -> Report {
   spec rig = plan.rig
-  claim if result.is_clear { is_all_well(rig) }
+  claim result.is_clear == (is_all_well(rig) and rig.duplicates().is_empty())
 
   // The connections that are listed as passing are just those that work.
   claim result.under(:passing)
@@ -103,6 +105,7 @@ type Findings { queries: List<Text>, duplicates: List<Text>, verdicts: List<Verd
 
 fn Findings.of(rig: Rig) -> Findings {
   claim has_every_query(rig, result.queries)
+  claim result.queries.is_empty() or any device in rig.devices { not is_plain(device) }
   claim result.duplicates == rig.duplicates().map(found => describe_duplicate(rig, found))
   claim are_verdicts_on(rig, result.verdicts)
 
@@ -130,6 +133,7 @@ fn Findings.totals(self) -> Text {
 
 fn queries_on(device: Device) -> List<Text> {
   claim result.is_empty() == not device.is_queried()
+  claim result.is_empty() == is_plain(device)
   claim has_queries_on(device, result)
 
   var queries = List<Text>()
