@@ -7,6 +7,11 @@
 - **How much is a ladder to be avoided, if that makes the list longer?** One change up a ladder counts as five on the floor.
 - **May a change move a device to another cable run?** No. The sheets don't say where a cable can reach, so the report asks for a cable and leaves it to the crew.
 - **Should `10.0.0.5/24` in the address column be taken as that address and mask?** It isn't. It's queried and its connections wait, but 10.0.0.5 counts as possibly in use.
+- **May addresses be suggested on a run where another device's address is unknown?** They are. If that cell is blank, mistyped (`1O.0.0.5`, `10.0,0.5`) or a range (`10.0.0.4-6`, of which only the first counts), the device may really have the suggested address, and its working connections would break. The alternative is to suggest none on that run until the query is answered, so that one `DHCP` row holds up every repair.
+- **Should a change be suggested for a connection that a duplicate will still stop?** It is, even up a ladder, since the ends have to see each other once the duplicate is sorted out. It counts as much as a change that makes a connection pass now, and may be chosen over one. The alternative is to leave it for the next check.
+- **Do the ports of one device affect each other?** Each row stands alone, so a change may put two ports of a console in one subnet, which some consoles can't work with. Avoiding that needs a column that says which rows are one device.
+- **Is a run called `?` or `TBD` a real run?** Yes, so two devices on it can pass. Only a blank run is refused.
+- **Should sheets with no devices, or no required connections, exit with 0?** They do, and the totals say "0 of 0". A reserved address such as 0.0.0.0 then goes unmentioned. The alternative is to exit with 1.
 
 ## Rules that must always hold
 1. A connection passes only when each end sees the other as local, on the same cable run, however their addresses are read.
@@ -14,7 +19,7 @@
 3. Two devices with one address on one cable run are always reported.
 4. I'm never told to change locked equipment.
 5. The changes never break a required connection that worked, or one that may be working behind a queried address.
-6. I'm never told to give a device an address that another one has.
+6. I'm never told to give a device an address that the sheets show another one may have.
 7. I'm never told to lay cables that, alone or together, would make a duplicate once the changes are made.
 
 ## Other rules
