@@ -132,3 +132,25 @@ test "the report and the exit code are what the model gives" with scenarios {
     }
   })
 }
+
+// Runs the command on rig.csv, which has these rows.
+fn expect_result(rows: Str, expected: CommandResult) {
+  scenarios.run(main, autostart: false, () => {
+    write_file("rig.csv", header + rows)
+    expect run_command("rig.csv") == expected
+  })
+}
+
+test "a ditto mark for a run doesn't hide a duplicate" with scenarios {
+  rows = "Console,10.0.0.5,24,Stage,no,no,Rack\n"
+    + "Rack,10.0.0.1,24,Stage,no,yes,\n"
+    + "Node,10.0.0.5,24,\"\"\"\",yes,no,\n"
+  stderr = "loadin: rig.csv, line 4: the run isn't known\n"
+  expect_result(rows, CommandResult { exit_code: 2, stderr })
+}
+
+test "two devices on TBD don't pass" with scenarios {
+  rows = "Console,10.0.0.5,24,tbd,no,no,Rack\nRack,10.0.0.1,24,TBD,no,yes,\n"
+  stderr = "loadin: rig.csv, line 2: the run isn't known\n"
+  expect_result(rows, CommandResult { exit_code: 2, stderr })
+}
