@@ -145,3 +145,65 @@ test "other columns never change the rig, wherever they are" {
   expect load_text("{names.join(",")}\n{row.join(",")}\n")
     == Rig { devices: [device("10.0.0.1/8", "Desk")], links: [] }
 }
+
+// The run is on the first or the second row, of the first or the second sheet.
+fn expect_unknown(run: Str) {
+  var rows = List.filled_by(4, index => "d{index},10.0.0.1,8,stage,no,no,\n")
+  at = each(0..4)
+  rows[at] = "d{at},10.0.0.1,8,\"{run.replace("\"", "\"\"")}\",no,no,\n"
+  sheets = [
+    Sheet { name: "0.csv", text: header + rows[0] + rows[1] },
+    Sheet { name: "1.csv", text: header + rows[2] + rows[3] },
+  ]
+
+  expect load(sheets) fails Mistake {
+    sheet: "{at / 2}.csv",
+    line: at % 2 + 2,
+    problem: "the run isn't known",
+  }
+}
+
+// Of these, U+3164 is a letter that can't be seen.
+fn with_unseen_edges(text: Str) -> Text {
+  edge = each("", " ", "\u{a0}", "\u{200b}", "\u{3164} ")
+  edge + text + edge
+}
+
+test "a run with no letter or digit isn't known" {
+  marks = `!"#$%&'()*+,-./:;<=>?@[\]^_{|}~` + "`”„\u{2033}\u{3003}—…↑×✓\u{ff1f}\u{301}\u{1f937}"
+  mark = "{each(marks.char_list())}"
+  expect_unknown(with_unseen_edges(each(copy mark, "{mark} {mark}", "-{mark}")))
+}
+
+test "nor is one with a question mark anywhere in it" {
+  expect_unknown(each("", "Stage", "LX 1 (", "舞台") + "?" + each("", "?", " or pit", "2"))
+}
+
+test "nor is TBD, TBC or unknown, however it's typed" {
+  word = each("TBD", "tbd", "Tb\u{ad}D", "TBC", "tbc", "tBc", "unknown", "Unknown", "UNKNOWN")
+  expect_unknown(with_unseen_edges(word))
+}
+
+test "any other text names a real run" {
+  name = each(
+    "a",
+    "7",
+    "é",
+    "Сцена",
+    "舞台",
+    "מסך",
+    "٣",
+    "३",
+    "፫",
+    "③",
+    "Ⅲ",
+    "TBD 2",
+    "TB",
+    "T B D",
+    "TBA",
+    "unknown pit",
+    "n/a",
+  )
+  run = each(copy name, "- {name}", "({name})!")
+  expect load_text("{header}Desk,10.0.0.1,8,{run},no,no,\n").devices[0].run == run
+}
