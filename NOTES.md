@@ -10,7 +10,6 @@
 - **May addresses be suggested on a run where another device's address is unknown?** They are. If that cell is blank, mistyped (`1O.0.0.5`, `10.0,0.5`) or a range (`10.0.0.4-6`, of which only the first counts), the device may really have the suggested address, and its working connections would break. The alternative is to suggest none on that run until the query is answered, so that one `DHCP` row holds up every repair.
 - **Should a change be suggested for a connection that a duplicate will still stop?** It is, even up a ladder, since the ends have to see each other once the duplicate is sorted out. It counts as much as a change that makes a connection pass now, and may be chosen over one. The alternative is to leave it for the next check.
 - **Do the ports of one device affect each other?** Each row stands alone, so a change may put two ports of a console in one subnet, which some consoles can't work with. Avoiding that needs a column that says which rows are one device.
-- **Is a run called `?` or `TBD` a real run?** Yes, so two devices on it can pass. Only a blank run is refused.
 - **Should sheets with no devices, or no required connections, exit with 0?** They do, and the totals say "0 of 0". A reserved address such as 0.0.0.0 then goes unmentioned. The alternative is to exit with 1.
 
 ## Rules that must always hold
@@ -21,6 +20,7 @@
 5. The changes never break a required connection that worked, or one that may be working behind a queried address.
 6. I'm never told to give a device an address that the sheets show another one may have.
 7. I'm never told to lay cables that, alone or together, would make a duplicate once the changes are made.
+8. A connection never passes on a run that the sheet marks as unknown.
 
 ## Other rules
 - A padded address may mean its decimal number or inet_aton's octal one. Its connections pass if they work under both.
@@ -35,5 +35,6 @@
 - A suggested address is on no sheet, on any run, and doesn't end in 0 or 255. It keeps the device's last number if that's free and fits the subnet.
 - No mask is widened past 255.0.0.0.
 - Names, runs and headings match whatever their case, outer spaces and invisible characters, and any space between words counts as one. `y` and `n` do for `yes` and `no`, and a blank doesn't.
+- `TBD`, `TBC` and `unknown` are matched as runs are. A letter that can't be seen doesn't make a run's name, and any numeral does, even `Ⅲ` or `③`.
 - A cell that looks as if it holds a row stops the check with 2, since two ditto marks make CSV hide the row between them. That's a cell with a line break and seven or more parts between commas and breaks, of which one is a yes or a no.
 - A connection to a name that's on no sheet, or from a device to itself, stops the check with 2.

@@ -98,7 +98,7 @@ fn read_device(line: Line) -> Device {
     name: filled_cell(line, "name"),
     address: Entry.of_address(cell(line, "address")),
     mask: Entry.of_mask(cell(line, "mask")),
-    run: filled_cell(line, "run"),
+    run: known_run(line),
     needs_ladder: yes_or_no(line, "ladder"),
     is_locked: yes_or_no(line, "locked"),
   }
@@ -113,6 +113,23 @@ fn filled_cell(line: Line, column: Str) -> Text {
   text = cell(line, column)
   if key_of(text).is_empty() { fail BadLine { problem: "the {column} is blank" } }
   text
+}
+
+// A device whose run isn't known could be on any run, so nothing can be said of the others either.
+fn known_run(line: Line) -> Text {
+  run = filled_cell(line, "run")
+  if marks_unknown_run(key_of(run)) { fail BadLine { problem: "the run isn't known" } }
+  run
+}
+
+fn marks_unknown_run(key: Str) -> Bool {
+  key is "tbd" | "tbc" | "unknown" or key.has('?') or not key.chars.any(is_letter_or_digit)
+}
+
+// unicode.is_digit leaves out the numerals that aren't decimal, such as Ethiopic and Roman ones.
+fn is_letter_or_digit(char: Char) -> Bool {
+  unicode.is_letter(char)
+    or unicode.category(char) is :decimal_number | :letter_number | :other_number
 }
 
 // A blank isn't taken for no, or one that was overlooked would unlock a device.
