@@ -154,3 +154,75 @@ test "two devices on TBD don't pass" with scenarios {
   stderr = "loadin: rig.csv, line 2: the run isn't known\n"
   expect_result(rows, CommandResult { exit_code: 2, stderr })
 }
+
+test "a new address comes with the devices on its run that could already have it" with scenarios {
+  rows = """
+    Console,2.0.0.5,255.0.0.0,Stage,no,no,Rack
+    Rack,10.0.0.1,24,Stage,no,yes,
+    Gateways,10.0.0.4-6,24,Stage,yes,yes,Rack
+    Printer,,24,Office,no,no,
+    Tablet,DHCP,24,stage,no,no,
+
+    """
+  stdout = """
+    Queries: check each on its panel, and write it out with no padding
+      Gateways: the address "10.0.0.4-6" may mean 10.0.0.4, but inet_pton refuses it as it's written.
+      Printer: the address is blank.
+      Tablet: the address "DHCP" can't be read by inet_aton or inet_pton.
+
+    Connections that fail
+      Console (2.0.0.5/8) and Rack (10.0.0.1/24) don't see each other.
+
+    Connections that wait on a query
+      Gateways and Rack: the address or mask of Gateways isn't known.
+
+    Check first: these devices could already have an address that's suggested below
+      Gateways on Stage
+      Tablet on Stage
+
+    Suggested changes: make all of them, since some work only together
+      Console (floor): change the address from 2.0.0.5 to 10.0.0.5, and the mask from 255.0.0.0 to 255.255.255.0.
+
+    Left to sort out
+      Gateways and Rack: answer the query, and check again.
+
+    As written: 3 queries, 0 duplicates, 0 of 2 required connections passing.
+    After 1 change: 3 queries, 0 duplicates, 1 of 2 required connections passing.
+
+    """
+  expect_result(rows, CommandResult { exit_code: 1, stdout })
+}
+
+test "a new mask, a padded address or an unknown mask brings no such warning" with scenarios {
+  rows = """
+    Console,10.0.1.5,24,Stage,no,no,Rack
+    Rack,10.0.0.1,16,Stage,no,yes,
+    Tablet,DHCP,24,Stage,no,no,
+    Desk,2.0.0.7,24,Studio 2,no,no,Gateway
+    Gateway,192.168.1.1,24,Studio 2,yes,yes,
+    Hazer,192.168.1.020,24,Studio 2,no,no,
+    Clock,192.168.1.30,,Studio 2,no,no,
+
+    """
+  stdout = """
+    Queries: check each on its panel, and write it out with no padding
+      Tablet: the address "DHCP" can't be read by inet_aton or inet_pton.
+      Hazer: the address "192.168.1.020" could be 192.168.1.20 or, as inet_aton reads it, 192.168.1.16. inet_pton refuses it.
+      Clock: the mask is blank.
+
+    One-way pairs
+      Rack (10.0.0.1/16) sees Console (10.0.1.5/24), which doesn't see it back.
+
+    Connections that fail
+      Desk (2.0.0.7/24) and Gateway (192.168.1.1/24) don't see each other.
+
+    Suggested changes: make all of them, since some work only together
+      Console (floor): change the mask from 24 to 255.255.0.0.
+      Desk (floor): change the address from 2.0.0.7 to 192.168.1.7.
+
+    As written: 3 queries, 0 duplicates, 0 of 2 required connections passing.
+    After 2 changes: 3 queries, 0 duplicates, 2 of 2 required connections passing.
+
+    """
+  expect_result(rows, CommandResult { exit_code: 1, stdout })
+}
