@@ -93,6 +93,7 @@ pub fn expect_true_of(model: Model, report: Str) {
   after = typed_in(model, changes)
   worlds_after = after.worlds()
   for index, world in model.worlds() { model.expect_no_harm(world, worlds_after[index]) }
+  expect_warnings(model, after, report)
   expect_leftovers(after, report)
 
   var ending = "As written: {totals(model)}.\n"
@@ -174,6 +175,24 @@ fn type_in(edit unit: Unit, step: Str) {
     expect what == "mask" and former == unit.mask.text and not unit.mask.prefixes.has(prefix)
     unit.mask = Mask { text, prefixes: [prefix] }
   }
+}
+
+// A unit whose address could be anything is named just if a new address is typed in on its run.
+fn expect_warnings(model: Model, after: Model, report: Str) {
+  var runs = List<Text>(), names = List<Text>()
+  for index, unit in model.units {
+    if after.units[index].address != unit.address { runs.push(unit.run) }
+  }
+
+  for index, unit in model.units {
+    if not unit.address.guesses.is_empty() and runs.has(unit.run) {
+      names.push("{name_of(index)} on {unit.run}")
+    }
+  }
+
+  expect under(report, "Check first") == names
+  expect report.contains("Check first") == not names.is_empty()
+  if names.last() is some(last) { expect report.contains("  {last}\n\nSuggested changes") }
 }
 
 fn expect_leftovers(after: Model, report: Str) {

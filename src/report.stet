@@ -53,6 +53,22 @@ spec fn is_allowed_change(plan: Plan, line: Text) -> Bool {
   }
 }
 
+// As far as its sheet tells, the device could have this address.
+spec fn could_have(device: Device, address: u32) -> Bool {
+  device.address.reading is not :plain(_) | :padded(_, _)
+    or device.address.reading.candidates().has(address)
+}
+
+// The device could already have a new address that the plan gives out on its run.
+spec fn is_at_risk(plan: Plan, device: Device) -> Bool {
+  any index, changed in plan.rig.devices {
+    changed.run == device.run
+      and plan.changes[index] is some(setting)
+      and changed.address.reading.only() != setting.address
+      and could_have(device, setting.address)
+  }
+}
+
 pub fn Report.of(plan: Plan) -> Report {
   spec rig = plan.rig
   claim result.is_clear == (is_all_well(rig) and rig.duplicates().is_empty())
@@ -65,6 +81,10 @@ pub fn Report.of(plan: Plan) -> Report {
   claim result.under(:duplicates) == rig.duplicates().map(found => describe_duplicate(rig, found))
 
   claim are_changes_in(plan, result.under(:changes))
+
+  // Nobody is given a new address without being told of just those devices that could have it.
+  claim result.under(:check_first)
+    == rig.devices.filter(device => is_at_risk(plan, device)).map(device => with_run(device))
 
   found = Findings.of(plan.rig)
   left = Findings.of(plan.after())

@@ -8,6 +8,7 @@ pub table Heading | title: Str {
   one_way         | "One-way pairs"
   failing         | "Connections that fail"
   waiting         | "Connections that wait on a query"
+  check_first     | "Check first: these devices could already have an address that's suggested below"
   changes         | "Suggested changes: make all of them, since some work only together"
   leftovers       | "Left to sort out"
 }
