@@ -7,7 +7,6 @@
 - **How much is a ladder to be avoided, if that makes the list longer?** One change up a ladder counts as five on the floor.
 - **May a change move a device to another cable run?** No. The sheets don't say where a cable can reach, so the report asks for a cable and leaves it to the crew.
 - **Should `10.0.0.5/24` in the address column be taken as that address and mask?** It isn't. It's queried and its connections wait, but 10.0.0.5 counts as possibly in use.
-- **May addresses be suggested on a run where another device's address is unknown?** They are. If that cell is blank, mistyped (`1O.0.0.5`, `10.0,0.5`) or a range (`10.0.0.4-6`, of which only the first counts), the device may really have the suggested address, and its working connections would break. The alternative is to suggest none on that run until the query is answered, so that one `DHCP` row holds up every repair.
 - **Should a change be suggested for a connection that a duplicate will still stop?** It is, even up a ladder, since the ends have to see each other once the duplicate is sorted out. It counts as much as a change that makes a connection pass now, and may be chosen over one. The alternative is to leave it for the next check.
 - **Do the ports of one device affect each other?** Each row stands alone, so a change may put two ports of a console in one subnet, which some consoles can't work with. Avoiding that needs a column that says which rows are one device.
 - **Should sheets with no devices, or no required connections, exit with 0?** They do, and the totals say "0 of 0". A reserved address such as 0.0.0.0 then goes unmentioned. The alternative is to exit with 1.
@@ -21,6 +20,7 @@
 6. I'm never told to give a device an address that the sheets show another one may have.
 7. I'm never told to lay cables that, alone or together, would make a duplicate once the changes are made.
 8. A connection never passes on a run that the sheet marks as unknown.
+9. I'm never given a new address without being told of every device on that run whose address could be anything.
 
 ## Other rules
 - A padded address may mean its decimal number or inet_aton's octal one. Its connections pass if they work under both.
@@ -32,6 +32,7 @@
 - A subnet's first and last addresses can't be a device's, except in a /31. Nor can 0.x.x.x, 127.x.x.x, or 224.0.0.0 and above. Such an address shows up only through its required connections.
 - The same address on two separate runs isn't a duplicate. If the cables that connections need would join those runs, the report warns against each cable of that network, and names one such clash. It also says if a cable alone wouldn't make its connection pass.
 - Mending more problems comes first, then less effort, and then changing a mask rather than an address.
+- An address that could be anything doesn't hold up the changes on its run. "Check first" lists such devices in sheet order, on each run where a device gets a new address. A change of mask alone doesn't count, nor does an unknown mask, and the list changes neither the totals nor the exit code.
 - A suggested address is on no sheet, on any run, and doesn't end in 0 or 255. It keeps the device's last number if that's free and fits the subnet.
 - No mask is widened past 255.0.0.0.
 - Names, runs and headings match whatever their case, outer spaces and invisible characters, and any space between words counts as one. `y` and `n` do for `yes` and `no`, and a blank doesn't.

@@ -102,6 +102,7 @@ pub fn Report.of(plan: Plan) -> Report {
       connections(plan.rig, found.verdicts, :one_way),
       connections(plan.rig, found.verdicts, :failing),
       connections(plan.rig, found.verdicts, :waiting),
+      Section { heading: :check_first, lines: describe_risks(plan) },
       Section { heading: :changes, lines: changes },
       Section { heading: :leftovers, lines: describe_leftovers(plan.after(), left.verdicts) },
     ],
@@ -269,6 +270,34 @@ fn why_unsure(first: Device, second: Device) -> Text {
   }
 
   "they see each other only {working.join(", or ")}"
+}
+
+// The plan avoids every address that the sheets show, but it can't avoid one that they don't.
+fn describe_risks(plan: Plan) -> List<Text> {
+  claim result
+    == plan.rig.devices.filter(device => is_at_risk(plan, device)).map(device => with_run(device))
+
+  var runs = Set<Text>()
+  for index, device in plan.rig.devices {
+    invariant every run: Text {
+      runs.has(run) == any done in 0..index {
+        plan.rig.devices[done].run == run
+          and plan.changes[done] is some(change)
+          and plan.rig.devices[done].address.reading.only() != change.address
+      }
+    }
+
+    setting = plan.changes[index] else continue
+    if device.address.reading.only() != setting.address { runs.add(device.run) }
+  }
+
+  prove every device in plan.rig.devices {
+    is_at_risk(plan, device) == (not device.address.reading.is_known() and runs.has(device.run))
+  }
+
+  plan.rig.devices
+    .filter(device => not device.address.reading.is_known() and runs.has(device.run))
+    .map(device => with_run(device))
 }
 
 // Those on the floor come first, so that the ladder has to be fetched only once.
