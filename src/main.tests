@@ -226,3 +226,30 @@ test "a new mask, a padded address or an unknown mask brings no such warning" wi
     """
   expect_result(rows, CommandResult { exit_code: 1, stdout })
 }
+
+test "a padded mask length is queried, and is unknown if octal changes it" with scenarios {
+  rows = """
+    Console,10.0.0.5,/08,Stage,no,no,Rack;Node
+    Rack,10.0.0.1,/8,Stage,no,yes,
+    Node,10.0.1.2,024,Stage,yes,no,
+
+    """
+  stdout = """
+    Connections that pass
+      Console and Rack
+
+    Queries: check each on its panel, and write it out with no padding
+      Console: the mask "/08" is a length with padding.
+      Node: the mask "024" is a length with padding.
+
+    Connections that wait on a query
+      Console and Node: the address or mask of Node isn't known.
+
+    Left to sort out
+      Console and Node: answer the query, and check again.
+
+    As written: 2 queries, 0 duplicates, 1 of 2 required connections passing.
+
+    """
+  expect_result(rows, CommandResult { exit_code: 1, stdout })
+}
