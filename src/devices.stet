@@ -27,6 +27,24 @@ pub fn Entry.of_address(written: Str) -> Entry {
 
 // Some panels show a mask as its length, such as 24 or /24.
 pub fn Entry.of_mask(written: Str) -> Entry {
+  spec digits = written.trim_prefix("/")
+  spec is_length = digits.parse_digits(10) is some(length) and length <= 32
+  spec is_padded = digits.starts_with("0") and digits != "0"
+
+  // It's plain only if it's a length with no padding, or is plain as an address would be.
+  claim if result.reading is :plain(mask) {
+    (is_length and not is_padded)
+      or (Glibc.inet_pton(written) returned some(mask)
+        and Glibc.inet_aton(written) returned some(mask))
+  }
+
+  // A length is used only if no device could read it as another.
+  claim if is_length and result.reading.only() is some(mask) {
+    digits.parse_digits(10) is some(decimal)
+      and mask == mask_of(decimal)
+      and (not is_padded or (digits.parse_digits(8) else decimal) == decimal)
+  }
+
   if written.trim_prefix("/").parse_digits(10) is some(number)
       and Prefix.of(number) is some(prefix) {
     return Entry { written, reading: :plain(mask_of(prefix)) }

@@ -3,8 +3,19 @@ import ./fixtures { device }
 fn settings_of(text: Str) -> List<Text> { device(text).settings().map(setting => "{setting}") }
 
 test "a mask may be dotted, or be a length" {
-  node = device("10.0.0.1/" + each("255.255.255.0", "24", "/24", "024"))
+  node = device("10.0.0.1/" + each("255.255.255.0", "24", "/24"))
   expect node.prefix() == 24 and not node.is_queried()
+}
+
+test "every padded length is queried, and is used unless octal makes another number of it" {
+  length = each(0..=32)
+  zeros = each("", "0", "00", "0".repeat(30))
+  node = device("10.0.0.1/{each("", "/")}{zeros}{length}")
+  expect node.is_mask_queried() == (zeros != "") and not node.is_address_queried()
+
+  // Octal has no digit 8 or 9.
+  is_known = zeros == "" or length < 8 or length % 10 >= 8
+  expect node.prefix() == if is_known { some(length) } else { none }
 }
 
 test "a padded mask is queried, and used" {

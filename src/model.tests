@@ -90,10 +90,15 @@ const unknown_masks: List<Text> = [
 
 fn odd_mask(edit rng: random.Rng) -> Mask {
   prefix = pick(edit rng, [0, 1, 8, 16, 23, 24, 30, 31, 31, 31, 32])
-  match rng.below(5) {
+  match rng.below(6) {
     0 => Mask { text: unknown_masks[rng.below(unknown_masks.size)], prefixes: [0, prefix, 32] }
     1 => Mask { text: written_out(ones(prefix), digits: 3), prefixes: [prefix] }
     2 => Mask { text: "/{prefix}", prefixes: [prefix] }
+    3 => {
+      // Octal leaves 00 and 01 alone, can't read 08, and makes other numbers of the rest.
+      text = if rng.below(2) == 0 { "0{prefix}" } else { "/00{prefix}" }
+      Mask { text, prefixes: if prefix <= 8 { [prefix] } else { [0, prefix, 32] } }
+    }
     else => Mask { text: written_out(ones(prefix)), prefixes: [prefix] }
   }
 }
@@ -233,10 +238,11 @@ test "the odd rigs reach the edges" {
       if not unit.address.guesses.is_empty() { reached.add("working with an unknown address") }
       if unit.mask.prefixes.size > 1 { reached.add("working with an unknown mask") }
       if unit.mask.text.ends_with(".000") { reached.add("working with a padded mask") }
+      if unit.mask.text == "08" { reached.add("working with a padded length") }
     }
   }
 
-  expect reached.size == 6
+  expect reached.size == 7
 }
 
 test "a connection passes exactly when it works however the queries are answered" {
