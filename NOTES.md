@@ -27,7 +27,7 @@
 - An address that's shortened, hexadecimal, blank or unreadable could be anything, so its connections wait on the query. inet_aton's reading of it still counts as a possible duplicate.
 - So could an address with other text beside it, such as `10.0.0.5/24` or `10.0.0.010 (old)`. Each reading of each address in that text counts as a possible duplicate, and is never suggested for another device.
 - An address in such text is any four numbers with the same mark between them, apart from spaces and underscores, as in `IP10.  0.  0.  5` or `10,0,0,5`. If there's none, a shortened or hexadecimal word with a dot in it counts, with its padding and without.
-- Masks are queried as addresses are. One that's shortened, has two readings or has a gap in its ones is unknown. A mask that's written as a length, even `024`, is decimal and isn't queried.
+- Masks are queried as addresses are. One that's shortened, has two readings or has a gap in its ones is unknown. A length from 0 to 32 with a leading zero is queried, with or without `/`. It's unknown if octal reads it as another number (`024`), and is otherwise used as its decimal length (`/08`, `07`). A lone `0` isn't padded.
 - A device whose address or mask is in doubt isn't changed. If either could be anything, its peers on the same run may only have their masks widened.
 - A subnet's first and last addresses can't be a device's, except in a /31. Nor can 0.x.x.x, 127.x.x.x, or 224.0.0.0 and above. Such an address shows up only through its required connections.
 - The same address on two separate runs isn't a duplicate. If the cables that connections need would join those runs, the report warns against each cable of that network, and names one such clash. It also says if a cable alone wouldn't make its connection pass.

@@ -45,12 +45,18 @@ pub fn Entry.of_mask(written: Str) -> Entry {
       and (not is_padded or (digits.parse_digits(8) else decimal) == decimal)
   }
 
-  if written.trim_prefix("/").parse_digits(10) is some(number)
-      and Prefix.of(number) is some(prefix) {
-    return Entry { written, reading: :plain(mask_of(prefix)) }
-  }
+  Entry { written, reading: read_length(written) else Reading.of(written) }
+}
 
-  Entry { written, reading: Reading.of(written) }
+pub fn Entry.is_length(self) -> Bool { read_length(@written) is not none }
+
+fn read_length(written: Str) -> Reading? {
+  digits = written.trim_prefix("/")
+  decimal = try Prefix.of(try digits.parse_digits(10))
+  if digits.size == 1 or not digits.starts_with("0") { return :plain(mask_of(decimal)) }
+
+  // The same digits are never more in octal, so that's a length too.
+  :padded(mask_of(decimal), digits.parse_digits(8).map(octal => mask_of(octal)))
 }
 
 pub fn Device.prefix(self) -> Prefix? {

@@ -4,7 +4,7 @@ import ./glibc { Glibc }
 
 pub type Reading =
   | plain(u32)                        // inet_pton and inet_aton agree
-  | padded(decimal: u32, aton: u32?)  // four numbers with leading zeros, which aton reads as octal
+  | padded(decimal: u32, aton: u32?)  // an address or a length with leading zeros, octal to aton
   | irregular(aton: u32)              // only aton takes it, as when it's shortened or hexadecimal
   | annotated(List<u32>)              // what a person may read, as in 10.0.0.5/24 or 10,0,0,5
   | unreadable

@@ -168,6 +168,7 @@ fn query(device: Device, what: Str, entry: Entry) -> Text {
   doubt = match entry.reading {
     // Only a mask can be plain and still be queried.
     :plain(_) => "isn't a row of ones and then zeros, so devices may treat it differently"
+    :padded(_, _) if entry.is_length() => "is a length with padding"
     :padded(decimal, some(octal)) if octal != decimal =>
       "could be {dotted(decimal)} or, as inet_aton reads it, {dotted(octal)}. inet_pton refuses it"
     :padded(decimal, some(_)) => "is {dotted(decimal)} to inet_aton, but inet_pton refuses it"

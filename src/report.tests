@@ -12,6 +12,9 @@ table Doubt    | device: Str            | query: Str {
   with_port    | "10.0.0.010:6454/8"    | `the address "10.0.0.010:6454" may mean 10.0.0.10 or 10.0.0.8, but inet_pton refuses it as it's written.`
   word         | "DHCP/8"               | `the address "DHCP" can't be read by inet_aton or inet_pton.`
   blank        | "10.0.0.1/"            | "the mask is blank."
+  length       | "10.0.0.1//024"        | `the mask "/024" is a length with padding.`
+  too_long     | "10.0.0.1/033"         | `the mask "033" isn't four decimal numbers. inet_aton reads it as 0.0.0.27, and inet_pton refuses it.`
+  not_a_mask   | "024/8"                | `the address "024" isn't four decimal numbers. inet_aton reads it as 0.0.0.20, and inet_pton refuses it.`
   gap          | "10.0.0.1/255.0.255.0" | `the mask "255.0.255.0" isn't a row of ones and then zeros, so devices may treat it differently.`
 }
 
