@@ -151,10 +151,33 @@ fn key_of(name: Str) -> Text {
   unicode.name_key(unicode.words(visible).join(" "))
 }
 
+// Each row has its device, in which nothing has changed but the spelling of the run.
+spec fn are_devices_of(rows: [Row], devices: [Device]) -> Bool {
+  devices.size == rows.size and every index, device in devices {
+    device == Device { ..rows[index].device, run: device.run }
+      and key_of(device.run) == key_of(rows[index].device.run)
+  }
+}
+
+spec fn has_one_spelling_per_run(devices: [Device]) -> Bool {
+  every one in devices {
+    every other in devices {
+      if key_of(one.run) == key_of(other.run) { one.run == other.run }
+    }
+  }
+}
+
 // Gives each run the spelling that it first had, so that "Stage" and "stage" compare equal.
 fn devices_of(rows: [Row]) -> List<Device> {
+  claim are_devices_of(rows, result)
+  claim has_one_spelling_per_run(result)
+
   var spellings = Map<Text, Text>(), devices = List<Device>()
-  for row in rows {
+  for index, row in rows {
+    invariant are_devices_of(rows[..index], devices)
+    invariant every key, run in spellings { key_of(run) == key }
+    invariant every device in devices { spellings.get(key_of(device.run)) == device.run }
+
     run = spellings.get_or_insert(key_of(row.device.run), row.device.run)
     devices.push(Device { ..row.device, run })
   }
