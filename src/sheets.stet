@@ -185,9 +185,18 @@ fn devices_of(rows: [Row]) -> List<Device> {
   devices
 }
 
+spec fn are_positions_in(rows: [Row], positions: Map<Text, Size>) -> Bool {
+  every key, index in positions { index < rows.size and key_of(rows[index].device.name) == key }
+    and every index, row in rows { positions.get(key_of(row.device.name)) == index }
+}
+
 fn positions_by_name(rows: [Row]) -> Map<Text, Size> {
+  claim if succeeds { are_positions_in(rows, result) }
+
   var positions = Map<Text, Size>()
   for index, row in rows {
+    invariant are_positions_in(rows[..index], positions)
+
     key = key_of(row.device.name)
     if positions.get(key) is some(earlier) {
       place = "{rows[earlier].sheet}, line {rows[earlier].line}"
@@ -200,11 +209,41 @@ fn positions_by_name(rows: [Row]) -> Map<Text, Size> {
   positions
 }
 
+spec fn are_linked(links: [Link], one: Size, other: Size) -> Bool {
+  any link in links {
+    (link.first == one and link.second == other) or (link.first == other and link.second == one)
+  }
+}
+
+// The device at `first` has a connection to the one with this name.
+spec fn has_link_to(rows: [Row], links: [Link], first: Size, name: Str) -> Bool {
+  any second, row in rows {
+    key_of(row.device.name) == key_of(name) and are_linked(links, first, second)
+  }
+}
+
+spec fn has_links_up_to(rows: [Row], links: [Link], end: Int) -> Bool {
+  every first, row in rows {
+    every name in row.needs {
+      if first < end { has_link_to(rows, links, first, name) }
+    }
+  }
+}
+
 fn links_of(rows: [Row]) -> List<Link> {
+  claim if succeeds { has_links_up_to(rows, result, rows.size) }
+
   positions = positions_by_name(rows)
   var links = List<Link>(), pairs = Set<(Size, Size)>()
   for first, row in rows {
-    for name in row.needs {
+    invariant has_links_up_to(rows, links, first)
+    invariant every pair in pairs { are_linked(links, pair.0, pair.1) }
+
+    for done, name in row.needs {
+      invariant has_links_up_to(rows, links, first)
+      invariant every pair in pairs { are_linked(links, pair.0, pair.1) }
+      invariant every earlier in 0..done { has_link_to(rows, links, first, row.needs[earlier]) }
+
       second = positions.get(key_of(name))
         else fail row.mistake("{row.device.name} needs {name}, which isn't on any sheet")
       if second == first { fail row.mistake("{row.device.name} needs itself") }
