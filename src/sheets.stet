@@ -41,10 +41,58 @@ fn read_rows(sheet: Sheet) -> List<Row> {
   }
 }
 
+spec fn cell_under(headings: [Text], cells: [Text], column: Str) -> Str {
+  if headings.find(column) is some(at) and at < cells.size { unicode.trim(cells[at]) } else { "" }
+}
+
+// The device is as these cells have it, apart from the spelling of its run.
+spec fn is_device_in(headings: [Text], cells: [Text], device: Device) -> Bool {
+  device.name == cell_under(headings, cells, "name")
+    and device.address.written == cell_under(headings, cells, "address")
+    and device.mask.written == cell_under(headings, cells, "mask")
+    and key_of(device.run) == key_of(cell_under(headings, cells, "run"))
+    and answer_in(cell_under(headings, cells, "ladder")) == device.needs_ladder
+    and answer_in(cell_under(headings, cells, "locked")) == device.is_locked
+}
+
+spec fn is_row_in(headings: [Text], cells: [Text], row: Row) -> Bool {
+  is_device_in(headings, cells, row.device)
+    and row.needs == names_in(cell_under(headings, cells, "needs"))
+}
+
+// Each row between the header and `end` has been read, unless all of its cells are empty.
+spec fn has_rows_of(table: [List<Text>], rows: [Row], end: Int) -> Bool {
+  every at, cells in table {
+    if 0 < at < end {
+      every cell in cells { unicode.trim(cell).is_empty() }
+        or any row in rows { is_row_in(table[0].map(key_of), cells, row) }
+    }
+  }
+}
+
 fn read_lines(sheet: Sheet, edit reader: csv.Reader) -> List<Row> {
+  proved require reader.remaining() == csv.without_bom(sheet.text, true)
+    and reader.separator_byte() == ','
+    and not reader.is_exact()
+  claim if succeeds and csv.rows(sheet.text, ',') returns table {
+    has_rows_of(table, result, table.size)
+  }
+
+  spec whole = csv.table_of(reader.remaining(), ',')
   headings = read_headings(if reader.next() { reader.row } else { [] })
+  spec var done = 1
   var rows = List<Row>()
   while reader.next() {
+    invariant reader.separator_byte() == ',' and not reader.is_exact()
+    invariant 1 <= done <= whole.size and csv.table_of(reader.remaining(), ',') == whole[done..]
+    invariant if csv.rows(sheet.text, ',') returns table { headings == table[0].map(key_of) }
+    invariant if csv.rows(sheet.text, ',') returns table { has_rows_of(table, rows, done) }
+
+    prove if csv.rows(sheet.text, ',') returns table {
+      done < table.size and table[done] == reader.row
+    }
+
+    spec done += 1
     if reader.row.size != headings.size {
       fail BadLine { problem: "a row has a different number of cells than the header" }
     }
@@ -54,12 +102,11 @@ fn read_lines(sheet: Sheet, edit reader: csv.Reader) -> List<Row> {
     // A spreadsheet saves an empty row as a line of commas.
     if reader.row.all(cell => unicode.trim(cell).is_empty()) { continue }
     line = Line { headings, cells: reader.row }
-    needs = cell(line, "needs").split(';').map(name => copy unicode.trim(name))
     rows.push(Row {
       sheet: sheet.name,
       line: reader.line,
       device: read_device(line),
-      needs: needs.filter(name => not name.is_empty()),
+      needs: names_in(cell(line, "needs")),
     })
   }
 
@@ -67,6 +114,8 @@ fn read_lines(sheet: Sheet, edit reader: csv.Reader) -> List<Row> {
 }
 
 fn read_headings(cells: [Text]) -> List<Text> {
+  claim if succeeds { result == cells.map(key_of) and not cells.is_empty() }
+
   refuse_hidden_rows(cells)
   headings = cells.map(cell => key_of(cell))
   for column in columns {
@@ -93,7 +142,17 @@ fn holds_a_row(cell: Str) -> Bool {
 
 type Line { headings: [Text], cells: [Text] }
 
+fn names_in(list: Str) -> List<Text> {
+  claim every part in list.parts(';') {
+    unicode.trim(part).is_empty() or any name in result { name == unicode.trim(part) }
+  }
+
+  list.split(';').map(name => copy unicode.trim(name)).filter(name => not name.is_empty())
+}
+
 fn read_device(line: Line) -> Device {
+  claim if succeeds { is_device_in(line.headings, line.cells, result) }
+
   Device {
     name: filled_cell(line, "name"),
     address: Entry.of_address(cell(line, "address")),
@@ -105,6 +164,8 @@ fn read_device(line: Line) -> Device {
 }
 
 fn cell(line: Line, column: Str) -> Text {
+  claim result == cell_under(line.headings, line.cells, column)
+
   at = line.headings.find(column) else panic("read_headings has checked the header")
   unicode.trim(line.cells[at])
 }
