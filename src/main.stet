@@ -18,6 +18,9 @@ Options is cli.Cli { sheets as "SHEET" }
 
 fn read_sheets(files: [cli.File]) -> List<Sheet> {
   claim if succeeds { result.size == files.size }
+  claim if succeeds {
+    every index, sheet in result { io.read_text(files[index].path()) returned sheet.text }
+  }
 
   files.map(file => Sheet { name: file.text(), text: io.read_text(file.path()) })
 }
@@ -57,6 +60,9 @@ fn main() -> u8 {
       read_sheets(given.sheets) returned loaded
     }
   }
+
+  // The rig that's checked is the one that was loaded.
+  claim before check_rig(checked) { sheets.load(_) returned checked }
 
   options = cli.read<Options>("loadin") catch e { return cli.report(e) }
   texts = read_sheets(options.sheets) catch e { return report_error(2, "{e.unquoted()}") }

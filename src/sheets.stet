@@ -19,15 +19,85 @@ type Row { sheet: Text, line: Int, device: Device, needs: List<Text> }
 
 fn Row.mistake(self, problem: Str) -> Mistake { Mistake { sheet: @sheet, line: @line, problem } }
 
+// Each row that isn't empty has its device in the rig, with a connection to each that it needs.
+spec fn holds_all_of(rig: Rig, table: [List<Text>]) -> Bool {
+  every at, cells in table {
+    at == 0 or is_empty_row(cells) or any index, device in rig.devices {
+      is_device_in(table[0].map(key_of), cells, device)
+        and every name in names_in(cell_under(table[0].map(key_of), cells, "needs")) {
+          any second, other in rig.devices {
+            key_of(other.name) == key_of(name) and are_linked(rig.links, index, second)
+          }
+        }
+    }
+  }
+}
+
+spec fn is_empty_row(cells: [Text]) -> Bool {
+  every cell in cells { unicode.trim(cell).is_empty() }
+}
+
+spec fn has_known_runs(rows: [Row]) -> Bool {
+  every row in rows { not marks_unknown_run(key_of(row.device.run)) }
+}
+
 pub fn load(sheets: [Sheet]) -> Rig {
-  var rows = List<Row>()
-  for sheet in sheets {
-    rows.append(read_rows(sheet) catch csv.ParseError(e) {
-      fail Mistake { sheet: sheet.name, line: e.line, problem: "{e.kind.message()}" }
-    })
+  // Every device, lock and required connection on the sheets reaches the check.
+  claim every sheet in sheets {
+    if succeeds and csv.rows(sheet.text, ',') returns table { holds_all_of(result, table) }
   }
 
-  Rig { devices: devices_of(rows), links: links_of(rows) }
+  claim if succeeds { has_one_spelling_per_run(result.devices) }
+
+  // No device is on a run that's marked as unknown, so no connection can pass on one.
+  claim if succeeds {
+    every device in result.devices { not marks_unknown_run(key_of(device.run)) }
+  }
+
+  var rows = List<Row>()
+  for done, sheet in sheets {
+    invariant has_known_runs(rows)
+    invariant every earlier in 0..done {
+      if csv.rows(sheets[earlier].text, ',') returns table { has_rows_of(table, rows, table.size) }
+    }
+
+    added = read_rows(sheet) catch csv.ParseError(e) {
+      fail Mistake { sheet: sheet.name, line: e.line, problem: "{e.kind.message()}" }
+    }
+
+    prove every earlier in 0..done + 1 {
+      if csv.rows(sheets[earlier].text, ',') returns table {
+        has_rows_of(table, rows + added, table.size)
+      }
+    } by {
+      if csv.rows(sheets[earlier].text, ',') returns table {
+        joining_keeps_rows(table, rows, added)
+      }
+    }
+
+    rows.append(added)
+  }
+
+  rig = Rig { devices: devices_of(rows), links: links_of(rows) }
+  prove every sheet in sheets {
+    if csv.rows(sheet.text, ',') returns table { holds_all_of(rig, table) }
+  } by {
+    if csv.rows(sheet.text, ',') returns table { rows_reach_rig(table, rows, rig) }
+  }
+
+  rig
+}
+
+proof fn joining_keeps_rows(table: [List<Text>], rows: [Row], added: [Row]) {
+  require has_rows_of(table, rows, table.size) or has_rows_of(table, added, table.size)
+  claim has_rows_of(table, rows + added, table.size)
+}
+
+proof fn rows_reach_rig(table: [List<Text>], rows: [Row], rig: Rig) {
+  require has_rows_of(table, rows, table.size),
+    are_devices_of(rows, rig.devices),
+    has_links_up_to(rows, rig.links, rows.size)
+  claim holds_all_of(rig, table)
 }
 
 // A mistake in the line that's being read.
@@ -35,6 +105,12 @@ type BadLine { problem: Text }
 
 // csv.named_reader would refuse a repeated heading even on columns that are ignored.
 fn read_rows(sheet: Sheet) -> List<Row> {
+  claim if succeeds and csv.rows(sheet.text, ',') returns table {
+    has_rows_of(table, result, table.size)
+  }
+
+  claim if succeeds { has_known_runs(result) }
+
   var reader = csv.reader(sheet.text, ',')
   read_lines(sheet, edit reader) catch BadLine(e) {
     fail Mistake { sheet: sheet.name, line: reader.line, problem: e.problem }
@@ -64,8 +140,7 @@ spec fn is_row_in(headings: [Text], cells: [Text], row: Row) -> Bool {
 spec fn has_rows_of(table: [List<Text>], rows: [Row], end: Int) -> Bool {
   every at, cells in table {
     if 0 < at < end {
-      every cell in cells { unicode.trim(cell).is_empty() }
-        or any row in rows { is_row_in(table[0].map(key_of), cells, row) }
+      is_empty_row(cells) or any row in rows { is_row_in(table[0].map(key_of), cells, row) }
     }
   }
 }
@@ -78,11 +153,14 @@ fn read_lines(sheet: Sheet, edit reader: csv.Reader) -> List<Row> {
     has_rows_of(table, result, table.size)
   }
 
+  claim if succeeds { has_known_runs(result) }
+
   spec whole = csv.table_of(reader.remaining(), ',')
   headings = read_headings(if reader.next() { reader.row } else { [] })
   spec var done = 1
   var rows = List<Row>()
   while reader.next() {
+    invariant has_known_runs(rows)
     invariant reader.separator_byte() == ',' and not reader.is_exact()
     invariant 1 <= done <= whole.size and csv.table_of(reader.remaining(), ',') == whole[done..]
     invariant if csv.rows(sheet.text, ',') returns table { headings == table[0].map(key_of) }
@@ -152,6 +230,7 @@ fn names_in(list: Str) -> List<Text> {
 
 fn read_device(line: Line) -> Device {
   claim if succeeds { is_device_in(line.headings, line.cells, result) }
+  claim if succeeds { not marks_unknown_run(key_of(result.run)) }
 
   Device {
     name: filled_cell(line, "name"),
