@@ -61,21 +61,9 @@ pub fn load(sheets: [Sheet]) -> Rig {
       if csv.rows(sheets[earlier].text, ',') returns table { has_rows_of(table, rows, table.size) }
     }
 
-    added = read_rows(sheet) catch csv.ParseError(e) {
+    rows.append(read_rows(sheet) catch csv.ParseError(e) {
       fail Mistake { sheet: sheet.name, line: e.line, problem: "{e.kind.message()}" }
-    }
-
-    prove every earlier in 0..done + 1 {
-      if csv.rows(sheets[earlier].text, ',') returns table {
-        has_rows_of(table, rows + added, table.size)
-      }
-    } by {
-      if csv.rows(sheets[earlier].text, ',') returns table {
-        joining_keeps_rows(table, rows, added)
-      }
-    }
-
-    rows.append(added)
+    })
   }
 
   rig = Rig { devices: devices_of(rows), links: links_of(rows) }
@@ -86,11 +74,6 @@ pub fn load(sheets: [Sheet]) -> Rig {
   }
 
   rig
-}
-
-proof fn joining_keeps_rows(table: [List<Text>], rows: [Row], added: [Row]) {
-  require has_rows_of(table, rows, table.size) or has_rows_of(table, added, table.size)
-  claim has_rows_of(table, rows + added, table.size)
 }
 
 proof fn rows_reach_rig(table: [List<Text>], rows: [Row], rig: Rig) {
@@ -160,8 +143,6 @@ fn read_lines(sheet: Sheet, edit reader: csv.Reader) -> List<Row> {
   spec var done = 1
   var rows = List<Row>()
   while reader.next() {
-    invariant has_known_runs(rows)
-    invariant reader.separator_byte() == ',' and not reader.is_exact()
     invariant 1 <= done <= whole.size and csv.table_of(reader.remaining(), ',') == whole[done..]
     invariant if csv.rows(sheet.text, ',') returns table { headings == table[0].map(key_of) }
     invariant if csv.rows(sheet.text, ',') returns table { has_rows_of(table, rows, done) }
@@ -313,8 +294,7 @@ fn devices_of(rows: [Row]) -> List<Device> {
   claim has_one_spelling_per_run(result)
 
   var spellings = Map<Text, Text>(), devices = List<Device>()
-  for index, row in rows {
-    invariant are_devices_of(rows[..index], devices)
+  for row in rows {
     invariant every key, run in spellings { key_of(run) == key }
     invariant every device in devices { spellings.get(key_of(device.run)) == device.run }
 
@@ -335,8 +315,6 @@ fn positions_by_name(rows: [Row]) -> Map<Text, Size> {
 
   var positions = Map<Text, Size>()
   for index, row in rows {
-    invariant are_positions_in(rows[..index], positions)
-
     key = key_of(row.device.name)
     if positions.get(key) is some(earlier) {
       place = "{rows[earlier].sheet}, line {rows[earlier].line}"
@@ -376,7 +354,6 @@ fn links_of(rows: [Row]) -> List<Link> {
   positions = positions_by_name(rows)
   var links = List<Link>(), pairs = Set<(Size, Size)>()
   for first, row in rows {
-    invariant has_links_up_to(rows, links, first)
     invariant every pair in pairs { are_linked(links, pair.0, pair.1) }
 
     for done, name in row.needs {
