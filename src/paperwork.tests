@@ -21,14 +21,15 @@ fn respelled(edit rng: Rng, name: Str) -> Text {
 }
 
 fn random_items(edit rng: Rng, count: Size) -> List<Item> {
-  runs = ["Stage", "Front of house", "LX 1", "舞台", "Run"]
+  long = "Far upstage, ".repeat(25)
+  runs = ["Stage", "Front of house", "LX 1", "LX 11", "舞台", "Run", "{long}left", "{long}right"]
   var first_spellings = Map<Text, Text>(), items = List<Item>()
   for index in 0..count {
     run = pick(edit rng, runs)
     run_as_written = respelled(edit rng, run)
 
     // Some names look like a comment, a heading or a total, and some devices have no address.
-    kind = pick(edit rng, ["Node", "#", "name", "Total", "Spare", "Desk, \"B\"", "Écran?"])
+    kind = pick(edit rng, ["Node", "#", "name", "Total", "Spare", "Desk, \"B\"", "Écran?", long])
     address =
       pick(edit rng, ["10.0.0.1", "10.0.0.{index % 256}", "010.0.0.2", "DHCP", "0.0.0.0", ""])
     device = Device {
