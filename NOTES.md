@@ -1,15 +1,7 @@
 # Notes
 
 ## Open questions about the spec
-- **Is `192.168.001.005` "an address with two possible readings"?** It's the same number in decimal and in octal, but inet_pton refuses it and inet_aton doesn't. It's queried, and its connections are still judged by that one number.
-- **Are "one-way pairs" all pairs, or only the required ones?** Only the required ones. Two fixtures that never talk to each other would bury the pairs that matter.
-- **Does a connection pass if one end has a duplicate address?** The spec says "only when", and doesn't say that being local is enough. It doesn't pass.
-- **How much is a ladder to be avoided, if that makes the list longer?** One change up a ladder counts as five on the floor.
-- **May a change move a device to another cable run?** No. The sheets don't say where a cable can reach, so the report asks for a cable and leaves it to the crew.
-- **Should `10.0.0.5/24` in the address column be taken as that address and mask?** It isn't. It's queried and its connections wait, but 10.0.0.5 counts as possibly in use.
-- **Should a change be suggested for a connection that a duplicate will still stop?** It is, even up a ladder, since the ends have to see each other once the duplicate is sorted out. It counts as much as a change that makes a connection pass now, and may be chosen over one. The alternative is to leave it for the next check.
-- **Do the ports of one device affect each other?** Each row stands alone, so a change may put two ports of a console in one subnet, which some consoles can't work with. Avoiding that needs a column that says which rows are one device.
-- **Should sheets with no devices, or no required connections, exit with 0?** They do, and the totals say "0 of 0". A reserved address such as 0.0.0.0 then goes unmentioned. The alternative is to exit with 1.
+- **Should "Check first" look across a cable that the report asks for?** It doesn't. It lists only devices on the run where an address changes. One on the other run could have that address too, and they'd clash once the runs are joined.
 
 ## Rules that must always hold
 1. A connection passes only when each end sees the other as local, on the same cable run, however their addresses are read.
@@ -21,17 +13,23 @@
 7. I'm never told to lay cables that, alone or together, would make a duplicate once the changes are made.
 8. A connection never passes on a run that the sheet marks as unknown.
 9. I'm never given a new address without being told of every device on that run whose address could be anything.
+10. Every device, lock and required connection on my sheets reaches the check as I wrote it.
 
 ## Other rules
-- A padded address may mean its decimal number or inet_aton's octal one. Its connections pass if they work under both.
+- A padded address may mean its decimal number or inet_aton's octal one. Its connections pass if they work under both. One that's the same in both, such as `192.168.001.005`, is still queried, and is judged by that one number.
 - An address that's shortened, hexadecimal, blank or unreadable could be anything, so its connections wait on the query. inet_aton's reading of it still counts as a possible duplicate.
-- So could an address with other text beside it, such as `10.0.0.5/24` or `10.0.0.010 (old)`. Each reading of each address in that text counts as a possible duplicate, and is never suggested for another device.
+- So could an address with other text beside it, such as `10.0.0.5/24` or `10.0.0.010 (old)`. Each reading of each address in that text counts as a possible duplicate, and is never suggested for another device. `10.0.0.5/24` is queried, and isn't taken as an address and a mask.
 - An address in such text is any four numbers with the same mark between them, apart from spaces and underscores, as in `IP10.  0.  0.  5` or `10,0,0,5`. If there's none, a shortened or hexadecimal word with a dot in it counts, with its padding and without.
 - Masks are queried as addresses are. One that's shortened, has two readings or has a gap in its ones is unknown. A length from 0 to 32 with a leading zero is queried, with or without `/`. It's unknown if octal reads it as another number (`024`), and is otherwise used as its decimal length (`/08`, `07`). A lone `0` isn't padded.
 - A device whose address or mask is in doubt isn't changed. If either could be anything, its peers on the same run may only have their masks widened.
 - A subnet's first and last addresses can't be a device's, except in a /31. Nor can 0.x.x.x, 127.x.x.x, or 224.0.0.0 and above. Such an address shows up only through its required connections.
 - The same address on two separate runs isn't a duplicate. If the cables that connections need would join those runs, the report warns against each cable of that network, and names one such clash. It also says if a cable alone wouldn't make its connection pass.
-- Mending more problems comes first, then less effort, and then changing a mask rather than an address.
+- A connection doesn't pass if either end has a duplicate address.
+- Only required connections are listed as one-way pairs.
+- Mending more problems comes first, then less effort, and then changing a mask rather than an address. One change up a ladder is as much effort as five on the floor.
+- A change is suggested for a connection that a duplicate will still stop, even up a ladder. It counts as much as one that makes a connection pass now, and may be chosen over it.
+- No change moves a device to another run. The report asks for a cable instead.
+- Each row stands alone, even if several are ports of one device.
 - An address that could be anything doesn't hold up the changes on its run. "Check first" lists such devices in sheet order, on each run where a device gets a new address. A change of mask alone doesn't count, nor does an unknown mask, and the list changes neither the totals nor the exit code.
 - A suggested address is on no sheet, on any run, and doesn't end in 0 or 255. It keeps the device's last number if that's free and fits the subnet.
 - No mask is widened past 255.0.0.0.
@@ -39,3 +37,4 @@
 - `TBD`, `TBC` and `unknown` are matched as runs are. A letter that can't be seen doesn't make a run's name, and any numeral does, even `Ⅲ` or `③`.
 - A cell that looks as if it holds a row stops the check with 2, since two ditto marks make CSV hide the row between them. That's a cell with a line break and seven or more parts between commas and breaks, of which one is a yes or a no.
 - A connection to a name that's on no sheet, or from a device to itself, stops the check with 2.
+- Sheets with no devices exit with 0. So do sheets with no required connections, if they have no query or duplicate. The totals say "0 of 0".
