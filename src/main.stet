@@ -5,7 +5,7 @@ import system
 import ./report { Report, is_all_well }
 import ./rig { Rig }
 import ./search
-import ./sheets { Sheet }
+import ./sheets { TextFile }
 
 // Predicts which lighting devices can talk to each other. Each SHEET is a CSV file with the columns
 // name, address, mask, run, ladder, locked and needs. Exits with 0 if all is well, 1 if something
@@ -16,13 +16,13 @@ type Files = List<cli.File> where it.size > 0
 
 Options is cli.Cli { sheets as "SHEET" }
 
-fn read_sheets(files: [cli.File]) -> List<Sheet> {
+fn read_files(files: [cli.File]) -> List<TextFile> {
   claim if succeeds { result.size == files.size }
   claim if succeeds {
     every index, sheet in result { io.read_text(files[index].path()) returned sheet.text }
   }
 
-  files.map(file => Sheet { name: file.text(), text: io.read_text(file.path()) })
+  files.map(file => TextFile { name: file.text(), text: io.read_text(file.path()) })
 }
 
 fn report_error(exit_code: u8, message: Str) -> u8 {
@@ -56,16 +56,14 @@ fn main() -> u8 {
 
   // No sheet on the command line is left out.
   claim before sheets.load(loaded) {
-    any cli.read<Options>(_, _, _, _, _) returned given {
-      read_sheets(given.sheets) returned loaded
-    }
+    any cli.read<Options>(_, _, _, _, _) returned given { read_files(given.sheets) returned loaded }
   }
 
   // The rig that's checked is the one that was loaded.
   claim before check_rig(checked) { sheets.load(_) returned checked }
 
   options = cli.read<Options>("loadin") catch e { return cli.report(e) }
-  texts = read_sheets(options.sheets) catch e { return report_error(2, "{e.unquoted()}") }
+  texts = read_files(options.sheets) catch e { return report_error(2, "{e.unquoted()}") }
   rig = sheets.load(texts) catch mistake { return report_error(2, mistake.text()) }
   check_rig(rig)
 }

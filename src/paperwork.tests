@@ -3,7 +3,7 @@
 import random { Rng }
 import ./devices { Device, Entry }
 import ./rig { Link, Rig }
-import ./sheets { Sheet, load }
+import ./sheets { TextFile, load }
 
 // A device, with the positions of those that its row needs. Its run is as it was first spelled.
 data Item { device: Device, run_as_written: Text, needs: List<Size> }
@@ -96,7 +96,7 @@ fn gap(edit rng: Rng, width: Size) -> Text {
     .join("")
 }
 
-fn sheet_of(edit rng: Rng, items: [Item], start: Size, end: Size) -> Sheet {
+fn sheet_of(edit rng: Rng, items: [Item], start: Size, end: Size) -> TextFile {
   var columns: List<Text> = ["name", "address", "mask", "run", "ladder", "locked", "needs"]
   for _ in 0..rng.below(3) { columns.push(pick(edit rng, ["notes", "", "locked by"])) }
   rng.shuffle(edit columns)
@@ -113,7 +113,7 @@ fn sheet_of(edit rng: Rng, items: [Item], start: Size, end: Size) -> Sheet {
   if rng.below(2) == 0 { text = text.trim_suffix("\n").trim_suffix("\r") }
 
   // Two sheets may have one name.
-  Sheet { name: pick(edit rng, ["tour.csv", "house.csv"]), text }
+  TextFile { name: pick(edit rng, ["tour.csv", "house.csv"]), text }
 }
 
 // Each connection counts once, from the end that first lists it.

@@ -6,22 +6,22 @@ import unicode
 import ./devices { Device, Entry }
 import ./rig { Link, Rig }
 
-pub data Sheet { name: Text, text: Text }
+pub data TextFile { name: Text, text: Text }
 
 // A mistake that stops the check. A doubtful address or mask isn't one, since it's queried.
-pub data Mistake { sheet: Text, line: Int, problem: Text }
+pub data Mistake { file: Text, line: Int, problem: Text }
 
 Mistake is Shown {
-  fn text(self) -> Text { "{@sheet}, line {@line}: {@problem}" }
+  fn text(self) -> Text { "{@file}, line {@line}: {@problem}" }
 }
 
 const columns: List<Text> = ["name", "address", "mask", "run", "ladder", "locked", "needs"]
 
 type Row { sheet: Text, line: Int, device: Device, needs: List<Text> }
 
-fn Row.mistake(self, problem: Str) -> Mistake { Mistake { sheet: @sheet, line: @line, problem } }
+fn Row.mistake(self, problem: Str) -> Mistake { Mistake { file: @sheet, line: @line, problem } }
 
-pub fn load(sheets: [Sheet]) -> Rig {
+pub fn load(sheets: [TextFile]) -> Rig {
   // Every device, lock and required connection on the sheets reaches the check.
   claim every sheet in sheets {
     if succeeds and csv.rows(sheet.text, ',') returns table { holds_all_of(result, table) }
@@ -42,7 +42,7 @@ pub fn load(sheets: [Sheet]) -> Rig {
     }
 
     rows.append(read_rows(sheet) catch csv.ParseError(e) {
-      fail Mistake { sheet: sheet.name, line: e.line, problem: "{e.kind.message()}" }
+      fail Mistake { file: sheet.name, line: e.line, problem: "{e.kind.message()}" }
     })
   }
 
@@ -60,7 +60,7 @@ pub fn load(sheets: [Sheet]) -> Rig {
 type BadLine { problem: Text }
 
 // csv.named_reader would refuse a repeated heading even on columns that are ignored.
-fn read_rows(sheet: Sheet) -> List<Row> {
+fn read_rows(sheet: TextFile) -> List<Row> {
   claim if succeeds and csv.rows(sheet.text, ',') returns table {
     has_rows_of(table, result, table.size)
   }
@@ -69,11 +69,11 @@ fn read_rows(sheet: Sheet) -> List<Row> {
 
   var reader = csv.reader(sheet.text, ',')
   read_lines(sheet, edit reader) catch BadLine(e) {
-    fail Mistake { sheet: sheet.name, line: reader.line, problem: e.problem }
+    fail Mistake { file: sheet.name, line: reader.line, problem: e.problem }
   }
 }
 
-fn read_lines(sheet: Sheet, edit reader: csv.Reader) -> List<Row> {
+fn read_lines(sheet: TextFile, edit reader: csv.Reader) -> List<Row> {
   proved require reader.remaining() == csv.without_bom(sheet.text, true)
     and reader.separator_byte() == ','
     and not reader.is_exact()

@@ -2,7 +2,7 @@ import ./fixtures { device }
 
 const header = "name,address,mask,run,ladder,locked,needs\n"
 
-fn load_text(text: Str) -> Rig { load([Sheet { name: "tour.csv", text }]) }
+fn load_text(text: Str) -> Rig { load([TextFile { name: "tour.csv", text }]) }
 
 fn mistake_in(text: Str) -> Text {
   _ = load_text(text) catch e { return e.text() }
@@ -11,8 +11,8 @@ fn mistake_in(text: Str) -> Text {
 
 test "sheets are joined, and a connection that both ends list counts once" {
   rig = load([
-    Sheet { name: "tour.csv", text: header + "Desk,10.0.0.1,8,Stage,no,no,NODE; rack;\n" },
-    Sheet {
+    TextFile { name: "tour.csv", text: header + "Desk,10.0.0.1,8,Stage,no,no,NODE; rack;\n" },
+    TextFile {
       name: "house.csv",
       text: header + "Node,10.0.0.2,8,stage,yes,no,desk\nRack,10.0.0.3,8,Pit,no,yes,\n",
     },
@@ -152,12 +152,12 @@ fn expect_unknown(run: Str) {
   at = each(0..4)
   rows[at] = "d{at},10.0.0.1,8,\"{run.replace("\"", "\"\"")}\",no,no,\n"
   sheets = [
-    Sheet { name: "0.csv", text: header + rows[0] + rows[1] },
-    Sheet { name: "1.csv", text: header + rows[2] + rows[3] },
+    TextFile { name: "0.csv", text: header + rows[0] + rows[1] },
+    TextFile { name: "1.csv", text: header + rows[2] + rows[3] },
   ]
 
   expect load(sheets) fails Mistake {
-    sheet: "{at / 2}.csv",
+    file: "{at / 2}.csv",
     line: at % 2 + 2,
     problem: "the run isn't known",
   }
