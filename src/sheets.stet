@@ -212,7 +212,7 @@ fn answer_in(text: Str) -> Bool? {
 }
 
 // Names, runs and headings match whatever their case, their spacing and any unseen characters.
-fn key_of(name: Str) -> Text {
+pub fn key_of(name: Str) -> Text {
   visible = unicode.split_where(name, unicode.is_default_ignorable).join("")
   unicode.name_key(unicode.words(visible).join(" "))
 }
