@@ -1,6 +1,9 @@
-// Short ways for tests to write devices and rigs.
+// Short ways for tests to write devices, rigs and scans.
 import ./devices { Device, Entry }
 import ./rig { Link, Rig }
+import ./scan_files
+import ./scans { Scan }
+import ./sheets { TextFile }
 
 // Reads a device such as "10.0.0.1/24", which may be followed by "locked", "ladder" and "@RUN".
 pub fn device(text: Str, name: Str = "device") -> Device {
@@ -22,4 +25,10 @@ pub fn rig_of(devices: [Str], links: [(Size, Size)]) -> Rig {
     devices: List.filled_by(devices.size, index => device(devices[index], "d{index}")),
     links: links.map(((first, second)) => Link { first, second }),
   }
+}
+
+// The lines of a scan file, which follow "run: stage".
+pub fn scan_of(rig: Rig, lines: [Str]) -> Scan {
+  text = "run: stage\n{lines.join("\n")}"
+  scan_files.load([TextFile { name: "scan.txt", text }], rig.devices)
 }

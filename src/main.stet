@@ -1,28 +1,37 @@
-// loadin SHEET...
+// loadin [--scan FILE]... SHEET...
 import cli
 import io
 import system
 import ./report { Report, is_all_well }
 import ./rig { Rig }
+import ./scan_files
 import ./search
 import ./sheets { TextFile }
 
 // Predicts which lighting devices can talk to each other. Each SHEET is a CSV file with the columns
 // name, address, mask, run, ladder, locked and needs. Exits with 0 if all is well, 1 if something
-// needs attention, and 2 if a sheet can't be used.
-data Options { sheets: Files }
+// needs attention, and 2 if a sheet or a scan can't be used.
+data Options {
+  sheets: Files,
+  scans: List<cli.File>,  // the addresses that answered, a line each, below "run: NAME"
+}
 
 type Files = List<cli.File> where it.size > 0
 
-Options is cli.Cli { sheets as "SHEET" }
+Options is cli.Cli { sheets as "SHEET", scans as "--scan FILE" }
 
 fn read_files(files: [cli.File]) -> List<TextFile> {
   claim if succeeds { result.size == files.size }
   claim if succeeds {
-    every index, sheet in result { io.read_text(files[index].path()) returned sheet.text }
+    every index, file in result { io.read_text(files[index].path()) returned file.text }
   }
 
   files.map(file => TextFile { name: file.text(), text: io.read_text(file.path()) })
+}
+
+fn with_scans(rig: Rig, files: [TextFile]) -> Rig {
+  if files.is_empty() { return rig }
+  Rig { ..rig, scan: scan_files.load(files, rig.devices) }
 }
 
 fn report_error(exit_code: u8, message: Str) -> u8 {
@@ -59,11 +68,18 @@ fn main() -> u8 {
     any cli.read<Options>(_, _, _, _, _) returned given { read_files(given.sheets) returned loaded }
   }
 
-  // The rig that's checked is the one that was loaded.
-  claim before check_rig(checked) { sheets.load(_) returned checked }
+  // The rig that's checked is the one that was loaded, with every scan on the command line.
+  claim before check_rig(checked) { with_scans(_, _) returned checked }
+  claim before with_scans(loaded, files) {
+    sheets.load(_) returned loaded and any cli.read<Options>(_, _, _, _, _) returned given {
+      read_files(given.scans) returned files
+    }
+  }
 
   options = cli.read<Options>("loadin") catch e { return cli.report(e) }
   texts = read_files(options.sheets) catch e { return report_error(2, "{e.unquoted()}") }
+  scans = read_files(options.scans) catch e { return report_error(2, "{e.unquoted()}") }
   rig = sheets.load(texts) catch mistake { return report_error(2, mistake.text()) }
-  check_rig(rig)
+  scanned = with_scans(rig, scans) catch mistake { return report_error(2, mistake.text()) }
+  check_rig(scanned)
 }

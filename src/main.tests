@@ -343,3 +343,84 @@ test "a device stays locked when its run is spelled another way" with scenarios 
     expect run_command("tour.csv house.csv") == CommandResult { exit_code: 1, stdout }
   })
 }
+
+// Runs the command on rig.csv, which has these rows, with the scans 0.txt, 1.txt and so on.
+fn expect_scanned(rows: Str, scans: [Str], expected: CommandResult) {
+  scenarios.run(main, autostart: false, () => {
+    write_file("rig.csv", header + rows)
+    var options = ""
+    for index, scan in scans {
+      write_file("{index}.txt", scan)
+      options.add("--scan {index}.txt ")
+    }
+
+    expect run_command("{options}rig.csv") == expected
+  })
+}
+
+table BadScan | text: Str                                         | message: Str {
+  chatter     | "run: Stage\n10.0.0.5\n10.0.0.1 is unreachable\n" | `line 3: "10.0.0.1 is unreachable" isn't a plain address`
+  other_run   | "run: Pit\n"                                      | `line 1: the run "Pit" isn't on any sheet`
+  no_run      | "10.0.0.5\n"                                      | "line 1: no run is named above this address"
+}
+
+test "a mistake in a scan exits with 2" with scenarios {
+  rows = """
+    Console,10.0.0.5,24,Stage,no,no,Rack
+    Rack,10.0.0.1,24,Stage,no,yes,
+    Printer,10.0.0.200,24,Office,no,yes,
+
+    """
+  scan = each(BadScan.all)
+  stderr = "loadin: 0.txt, {scan.message}\n"
+  expect_scanned(rows, [scan.text], CommandResult { exit_code: 2, stderr })
+}
+
+test "so does a scan that can't be read" with scenarios {
+  with_sheets(() => {
+    expect run_command("tour.csv good.csv --scan lost.txt")
+      == CommandResult { exit_code: 2, stderr: "loadin: lost.txt: no such file or folder\n" }
+  })
+}
+
+test "a scan that agrees with the sheets exits with 0, though it leaves out a run" with scenarios {
+  rows = """
+    Console,10.0.0.5,24,Stage,no,no,Rack
+    Rack,10.0.0.1,24,Stage,no,yes,
+    Printer,10.0.0.200,24,Office,no,yes,
+
+    """
+  scans = ["run: Stage\n10.0.0.1\n10.0.0.5\n"]
+  stdout = """
+    Connections that pass
+      Console and Rack
+
+    Scan: 0 not on the sheets, 0 silent.
+    As written: 0 queries, 0 duplicates, 1 of 1 required connection passing.
+
+    """
+  expect_scanned(rows, scans, CommandResult { stdout })
+}
+
+test "a run on which nothing answered is scanned, and silence changes no verdict" with scenarios {
+  rows = """
+    Console,10.0.0.5,24,Stage,no,no,Rack
+    Rack,10.0.0.1,24,Stage,no,yes,
+    Printer,10.0.0.200,24,Office,no,yes,
+
+    """
+  scans = ["run: Office\nrun: Stage\n10.0.0.5\n"]
+  stdout = """
+    Connections that pass
+      Console and Rack
+
+    Didn't answer the scan
+      Rack on Stage
+      Printer on Office
+
+    Scan: 0 not on the sheets, 2 silent.
+    As written: 0 queries, 0 duplicates, 1 of 1 required connection passing.
+
+    """
+  expect_scanned(rows, scans, CommandResult { exit_code: 1, stdout })
+}

@@ -71,7 +71,7 @@ pub fn Plan.checked(rig: Rig, changes: [Setting?]) -> Plan? {
   Plan { rig, changes }
 }
 
-// The rig as it will be once the changes are made.
+// The rig as it will be once the changes are made. It has no scan, since they'd put it out of date.
 pub fn Plan.after(self) -> Rig { changed(@rig, @changes) }
 
 fn changed(rig: Rig, changes: [Setting?]) -> Rig {

@@ -4,6 +4,7 @@ import ./devices { Device, Entry }
 import ./plans { Plan }
 import ./readings { dotted }
 import ./rig { Duplicate, Link, Rig, Verdict, certain_sight, sight }
+import ./scans { Answer }
 import ./sections { Heading, Section, laid_out, lay_out }
 import ./subnets { Setting, mask_of }
 
@@ -89,7 +90,9 @@ pub fn Report.of(plan: Plan) -> Report {
   found = Findings.of(plan.rig)
   left = Findings.of(plan.after())
   changes = describe_changes(plan)
-  var totals = "As written: {found.totals()}.\n"
+  var totals = ""
+  if plan.rig.scan is not none { totals.add("Scan: {found.scan_totals()}.\n") }
+  totals.add("As written: {found.totals()}.\n")
   if not changes.is_empty() {
     totals.add("After {changes.size.with_noun("change")}: {left.totals()}.\n")
   }
@@ -99,6 +102,8 @@ pub fn Report.of(plan: Plan) -> Report {
       connections(plan.rig, found.verdicts, :passing),
       Section { heading: :queries, lines: found.queries },
       Section { heading: :duplicates, lines: found.duplicates },
+      Section { heading: :unlisted, lines: found.unlisted },
+      Section { heading: :silent, lines: found.silent },
       connections(plan.rig, found.verdicts, :one_way),
       connections(plan.rig, found.verdicts, :failing),
       connections(plan.rig, found.verdicts, :waiting),
@@ -122,7 +127,13 @@ spec fn are_verdicts_on(rig: Rig, verdicts: [Verdict]) -> Bool {
     and every index, link in rig.links { (verdicts[index] is :passes) == rig.is_sure_to_work(link) }
 }
 
-type Findings { queries: List<Text>, duplicates: List<Text>, verdicts: List<Verdict> }
+type Findings {
+  queries: List<Text>,
+  duplicates: List<Text>,
+  unlisted: List<Text>,
+  silent: List<Text>,
+  verdicts: List<Verdict>,
+}
 
 fn Findings.of(rig: Rig) -> Findings {
   claim has_every_query(rig, result.queries)
@@ -133,12 +144,27 @@ fn Findings.of(rig: Rig) -> Findings {
   Findings {
     queries: rig.devices.flat_map(device => queries_on(device)),
     duplicates: rig.duplicates().map(duplicate => describe_duplicate(rig, duplicate)),
+    unlisted: rig.unlisted().map(answer => describe_answer(answer)),
+    silent: rig.silent().map(device => with_run(device)),
     verdicts: rig.links.map(link => rig.verdict(link)),
   }
 }
 
 fn Findings.is_clear(self) -> Bool {
-  @queries.is_empty() and @duplicates.is_empty() and @verdicts.all(verdict => verdict is :passes)
+  @queries.is_empty()
+    and @duplicates.is_empty()
+    and @unlisted.is_empty()
+    and @silent.is_empty()
+    and @verdicts.all(verdict => verdict is :passes)
+}
+
+fn Findings.scan_totals(self) -> Text {
+  totals = [
+    "{@unlisted.size.with_commas()} not on the sheets",
+    "{@silent.size.with_commas()} silent",
+  ]
+
+  totals.join(", ")
 }
 
 fn Findings.totals(self) -> Text {
@@ -191,6 +217,8 @@ fn describe_duplicate(rig: Rig, duplicate: Duplicate) -> Text {
 
   "{dotted(duplicate.address)} on {duplicate.run}: {holders.join(", ")}"
 }
+
+fn describe_answer(answer: Answer) -> Text { "{dotted(answer.address)} on {answer.run}" }
 
 table heading_of(verdict: Verdict) -> Heading {
   :passes                                      => :passing

@@ -1,12 +1,16 @@
 // All the devices in the building, and whether each required connection will work.
 import ./devices { Device }
+import ./scans { Answer, Scan }
 import ./subnets { Setting, is_local, see_each_other }
 
 // A required connection, between two positions in the list of devices.
 pub data Link { first: Size, second: Size }
 
-pub data Rig { devices: List<Device>, links: List<Link> }
+pub data Rig { devices: List<Device>, links: List<Link>, scan: Scan? = none }
   where links.all(link => link.first < devices.size and link.second < devices.size)
+
+pub fn Rig.unlisted(self) -> List<Answer> { @scan?.unlisted(@devices) else [] }
+pub fn Rig.silent(self) -> List<Device> { @scan?.silent(@devices) else [] }
 
 // Which ends of a connection see the other as local.
 pub type Sight = both | only_first | only_second | neither

@@ -5,6 +5,8 @@ pub table Heading | title: Str {
   passing         | "Connections that pass"
   queries         | "Queries: check each on its panel, and write it out with no padding"
   duplicates      | "Duplicates"
+  unlisted        | "Not on the sheets: these addresses answered the scan"
+  silent          | "Didn't answer the scan"
   one_way         | "One-way pairs"
   failing         | "Connections that fail"
   waiting         | "Connections that wait on a query"
