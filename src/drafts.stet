@@ -65,8 +65,7 @@ pub fn Draft.new(rig: Rig) -> Draft {
     duplicates.push(Duplicate { holders, staying: holders.size })
   }
 
-  taken = Set.of(rig.devices.flat_map(device => device.address.reading.candidates()))
-  Draft { nodes, duplicates, taken, changes: rig.devices.map(_ => none) }
+  Draft { nodes, duplicates, taken: rig.taken(), changes: rig.devices.map(_ => none) }
 }
 
 pub fn Draft.peers(self, index: Size) -> [Size] { @nodes[index].peers }

@@ -40,16 +40,24 @@ pub type Plan { pub readonly rig: Rig, pub readonly changes: List<Setting?> }
     }
   }
 
+  // Nor did it answer a scan, on any run.
+  claim every index, change in @changes {
+    if change is some(setting) and @rig.devices[index].address.reading.only() != setting.address {
+      not @rig.has_answered(setting.address)
+    }
+  }
+
 // Returns none unless the changes are safe.
 pub fn Plan.checked(rig: Rig, changes: [Setting?]) -> Plan? {
   claim if result is some(plan) { plan.rig == rig and plan.changes == changes }
 
   if changes.size != rig.devices.size { return none }
+  taken = rig.taken()
   for index, change in changes {
     setting = change else continue
     if not may_change(rig.devices[index]) { return none }
     is_new = rig.devices[index].address.reading.only() != setting.address
-    if is_new and not is_free(rig, changes, index, setting.address) { return none }
+    if is_new and not is_free(taken, changes, index, setting.address) { return none }
   }
 
   after = changed(rig, changes)
@@ -96,21 +104,17 @@ fn changed(rig: Rig, changes: [Setting?]) -> Rig {
 // A device whose setting is in doubt is left until its query is answered, since it may be right.
 pub fn may_change(device: Device) -> Bool { not device.is_locked and device.setting() is not none }
 
-fn is_free(rig: Rig, changes: [Setting?], index: Size, address: u32) -> Bool {
-  require changes.size == rig.devices.size
+fn is_free(taken: Set<u32>, changes: [Setting?], index: Size, address: u32) -> Bool {
   claim if result {
-    every other, device in rig.devices {
-      not device.address.reading.candidates().has(address)
-        and (other == index or changes[other]?.address != address)
-    }
+    not taken.has(address)
+      and every other, change in changes { other == index or change?.address != address }
   }
 
-  for other, device in rig.devices {
-    if device.address.reading.may_be(address) { return false }
-    if other != index and changes[other]?.address == address { return false }
+  for other, change in changes {
+    if other != index and change?.address == address { return false }
   }
 
-  true
+  not taken.has(address)
 }
 
 // A device with no known settings may have any.

@@ -1,4 +1,4 @@
-import ./fixtures { device, rig_of }
+import ./fixtures { device, rig_of, scan_of }
 
 fn setting_of(text: Str) -> Setting? {
   if text.is_empty() { none } else { device(text).setting() }
@@ -40,4 +40,11 @@ test "an address can't be given out twice" {
   expect not is_safe(["10.0.0.1/8", holder], [], ["10.0.0.8/8", ""])
   expect not is_safe(["10.0.0.1/8", "10.0.0.2/8"], [], ["10.0.0.3/8", "10.0.0.3/8"])
   expect not is_safe(["10.0.0.1/8", "10.0.0.2/8"], [], ["10.0.0.2/8", "10.0.0.3/8"])
+}
+
+test "nor can one that answered a scan, on any run" {
+  listed = rig_of(["10.0.0.1/8", "10.0.0.2/8 @pit"], [])
+  rig = Rig { ..listed, scan: scan_of(listed, ["10.0.0.1", each("", "run: pit"), "10.0.0.8"]) }
+  expect Plan.checked(rig, [setting_of("10.0.0.8/8"), none]) is none
+  expect Plan.checked(rig, [setting_of(each("10.0.0.9/8", "10.0.0.1/16")), none]) is not none
 }

@@ -12,6 +12,25 @@ pub data Rig { devices: List<Device>, links: List<Link>, scan: Scan? = none }
 pub fn Rig.unlisted(self) -> List<Answer> { @scan?.unlisted(@devices) else [] }
 pub fn Rig.silent(self) -> List<Device> { @scan?.silent(@devices) else [] }
 
+pub spec fn Rig.has_answered(self, address: u32) -> Bool {
+  @scan is some(scan) and any answer in scan.answers { answer.address == address }
+}
+
+// The addresses that no change may give out, on any run.
+pub fn Rig.taken(self) -> Set<u32> {
+  claim every device in @devices {
+    every address in device.address.reading.candidates() { result.has(address) }
+  }
+
+  claim every address: u32 {
+    if @has_answered(address) { result.has(address) }
+  }
+
+  written = @devices.flat_map(device => device.address.reading.candidates())
+  answered = @scan.map(scan => scan.answers.map(answer => answer.address)) else []
+  Set.of(written + answered)
+}
+
 // Which ends of a connection see the other as local.
 pub type Sight = both | only_first | only_second | neither
 

@@ -1,4 +1,4 @@
-import ./fixtures { rig_of }
+import ./fixtures { rig_of, scan_of }
 
 // The suggested changes, such as "d1 10.0.0.2/8".
 fn changes_for(devices: [Str], links: [(Size, Size)]) -> List<Text> {
@@ -114,4 +114,10 @@ test "any rig gets a plan that passes the check" (rows: List<(Odd, Bool, u8)>) {
   }
 
   expect suggest(rig_of(texts.map(text => text[..]), links)).changes.size == rows.size
+}
+
+test "a new address skips those that answered a scan, on any run" {
+  rig = rig_of(["2.0.0.5/8", "10.0.0.1/8 locked", "10.0.0.2/8 @pit"], [(0, 1)])
+  plan = suggest(Rig { ..rig, scan: scan_of(rig, ["10.0.0.5", "run: pit", "10.0.0.6"]) })
+  expect plan.changes == [Setting { address: 0x0a00_0007, prefix: 8 }, none, none]
 }
