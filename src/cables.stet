@@ -1,13 +1,19 @@
 // What would happen if the crew joined the runs that required connections have to cross.
 import ./rig { Duplicate, Rig }
+import ./scans { Answer }
 
 // Two devices that may have the same address, and are kept apart only by their runs.
 pub data Clash { address: u32, first: Size, second: Size }
 
 // The rig with all of the cables laid. Two that are each harmless may not be so together.
-pub data Cabled { rig: Rig, clashes: List<Clash> }
+pub data Cabled {
+  rig: Rig,
+  clashes: List<Clash>,
+  unlisted_clashes: Map<Text, Answer>,  // the first on each joined run
+}
 
-pub fn Cabled.of(rig: Rig) -> Cabled {
+// Each unlisted answer counts as a device on its run.
+pub fn Cabled.of(rig: Rig, unlisted: [Answer]) -> Cabled {
   var devices = copy rig.devices
   for link in rig.links {
     kept = devices[link.first].run
@@ -20,7 +26,7 @@ pub fn Cabled.of(rig: Rig) -> Cabled {
 
   joined = Rig { devices, links: rig.links }
   clashes = joined.duplicates().filter_map(duplicate => clash_across_runs(rig, duplicate))
-  Cabled { rig: joined, clashes }
+  Cabled { rig: joined, clashes, unlisted_clashes: first_unlisted_clashes(rig, joined, unlisted) }
 }
 
 fn clash_across_runs(apart: Rig, duplicate: Duplicate) -> Clash? {
@@ -30,7 +36,35 @@ fn clash_across_runs(apart: Rig, duplicate: Duplicate) -> Clash? {
   Clash { address: duplicate.address, first, second }
 }
 
+fn first_unlisted_clashes(apart: Rig, joined: Rig, unlisted: [Answer]) -> Map<Text, Answer> {
+  if unlisted.is_empty() { return Map() }
+  var networks = Map<Text, Text>(), counts = Map<(Text, u32), Int>()
+  for index, device in joined.devices {
+    networks[apart.devices[index].run] = device.run
+    for address in device.address.reading.candidates() { counts.increment((device.run, address)) }
+  }
+
+  places = unlisted.map(answer => {
+    network: Text = networks.get(answer.run) else panic("a scanned run is on a sheet")
+    (network, answer.address)
+  })
+
+  for place in places { counts.increment(place) }
+
+  var firsts = Map<Text, Answer>()
+  for index, place in places {
+    if counts.get(place) != 1 { _ = firsts.get_or_insert(place.0, unlisted[index]) }
+  }
+
+  firsts
+}
+
 // One of the clashes that the cables would bring to this device's network.
 pub fn Cabled.clash_near(self, index: Size) -> Clash? {
   @clashes.first_where(clash => @rig.devices[clash.first].run == @rig.devices[index].run)
+}
+
+// The first unlisted address that would clash in this device's network.
+pub fn Cabled.unlisted_clash_near(self, index: Size) -> Answer? {
+  @unlisted_clashes.get(@rig.devices[index].run)
 }

@@ -424,3 +424,27 @@ test "a run on which nothing answered is scanned, and silence changes no verdict
     """
   expect_scanned(rows, scans, CommandResult { exit_code: 1, stdout })
 }
+
+test "a cable isn't asked for if an unlisted device would clash" with scenarios {
+  rows = """
+    Console,10.0.0.5,24,Stage,no,no,Balcony node
+    Balcony node,10.0.0.60,24,FOH,yes,yes,
+
+    """
+  scans = ["run: Stage\n10.0.0.5\nrun: foh\n10.0.0.5\n10.0.0.60\n"]
+  stdout = """
+    Not on the sheets: these addresses answered the scan
+      10.0.0.5 on FOH
+
+    Connections that fail
+      Console and Balcony node are on separate cable runs, Stage and FOH.
+
+    Left to sort out
+      Console and Balcony node: don't join Stage and FOH yet, since an unlisted device on FOH could clash at 10.0.0.5. Put it on a sheet, and check again.
+
+    Scan: 1 not on the sheets, 0 silent.
+    As written: 0 queries, 0 duplicates, 0 of 1 required connection passing.
+
+    """
+  expect_scanned(rows, scans, CommandResult { exit_code: 1, stdout })
+}

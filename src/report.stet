@@ -109,7 +109,7 @@ pub fn Report.of(plan: Plan) -> Report {
       connections(plan.rig, found.verdicts, :waiting),
       Section { heading: :check_first, lines: describe_risks(plan) },
       Section { heading: :changes, lines: changes },
-      Section { heading: :leftovers, lines: describe_leftovers(plan.after(), left.verdicts) },
+      Section { heading: :leftovers, lines: describe_leftovers(plan, left.verdicts) },
     ],
     totals,
     is_clear: found.is_clear(),
@@ -368,14 +368,15 @@ fn describe_change(device: Device, setting: Setting) -> Text {
 }
 
 // What's still wrong once the changes are made, and what might be done about it.
-fn describe_leftovers(after: Rig, verdicts: [Verdict]) -> List<Text> {
+fn describe_leftovers(plan: Plan, verdicts: [Verdict]) -> List<Text> {
+  after = plan.after()
   var lines = List<Text>()
   for duplicate in after.duplicates() {
     remedy = remedy_for(duplicate.holders.map(index => after.devices[index]))
     lines.push("{describe_duplicate(after, duplicate)}: {remedy}.")
   }
 
-  cabled = Cabled.of(after)
+  cabled = Cabled.of(after, plan.rig.unlisted())
   for index, link in after.links {
     first = after.devices[link.first]
     second = after.devices[link.second]
@@ -400,6 +401,11 @@ fn cable_advice(rig: Rig, cabled: Cabled, link: Link) -> Text {
     pair = "{with_run(rig.devices[clash.first])} and {with_run(rig.devices[clash.second])}"
     reason = "{pair} could clash at {dotted(clash.address)}"
     return "don't join {runs} yet, since {reason}. {next_step}"
+  }
+
+  if cabled.unlisted_clash_near(link.first) is some(answer) {
+    reason = "an unlisted device on {answer.run} could clash at {dotted(answer.address)}"
+    return "don't join {runs} yet, since {reason}. Put it on a sheet, and check again"
   }
 
   if cabled.rig.verdict(link) is :passes { return "they need a cable between {runs}" }

@@ -1,5 +1,6 @@
 import random
-import ./fixtures { device, rig_of }
+import ./fixtures { device, rig_of, scan_of }
+import ./scans { Scan }
 import ./search
 
 fn report_on(rig: Rig) -> Report { Report.of(search.suggest(rig)) }
@@ -155,4 +156,68 @@ test "the cables that are asked for do no harm, and a cable that's all that's as
 test "other connections aren't blamed where there are none" {
   text = report_on(rig_of(["10.0.0.1/32", "2.0.0.2/32"], [(0, 1)])).text()
   expect text.contains("  d0 and d1: no safe change was found, though there may be one.\n")
+}
+
+// The run that each of the runs is part of once every cable is laid.
+fn networks_of(rig: Rig) -> Map<Text, Text> {
+  var joined = copy rig, networks = Map<Text, Text>()
+  for link in rig.links { joined = patched(joined, link) }
+  for index, one in rig.devices { networks[one.run] = joined.devices[index].run }
+  networks
+}
+
+fn with_random_scan(rig: Rig, seed: Int) -> Rig {
+  var rng = random.new(~u64(seed))
+  answers = List.filled_by(rng.below(8), _ => Answer {
+    run: rig.devices[rng.below(rig.devices.size)].run,
+    address: u32(0x0a00_0001 + rng.below(10)),
+  })
+
+  runs = Set.of(answers.map(answer => answer.run)).keys()
+  Rig { ..rig, scan: Scan { runs, answers: Set.of(answers).keys() } }
+}
+
+test "a cable is refused for the first unlisted address that would clash, if no listed pair would" {
+  var refused = 0
+  for seed in 0..2000 {
+    plan = search.suggest(with_random_scan(random_rig_on_four_runs(seed), seed))
+    text = Report.of(plan).text()
+    rig = plan.after()
+    networks = networks_of(rig)
+    everyone = plan.rig.unlisted() + rig.devices.flat_map(one => {
+      one.address.reading.candidates().map(address => Answer { run: one.run, address })
+    })
+
+    for link in rig.links.filter(link => rig.verdict(link) is :separate_runs) {
+      run = rig.devices[link.first].run
+      near = everyone.filter(one => networks.get(one.run) == networks.get(run))
+      clashing = plan.rig.unlisted().filter(one => {
+        near.has(one) and near.any(other => other.address == one.address and other.run != one.run)
+      })
+
+      var advice = cable_advice(rig, Cabled.of(rig, []), link)
+      if clashing.first() is some(first) and not advice.starts_with("don't join") {
+        advice =
+          "don't join {run} and {rig.devices[link.second].run} yet, since an unlisted device "
+            + "on {first.run} could clash at {dotted(first.address)}. Put it on a sheet, and check again"
+        refused += 1
+      }
+
+      expect text.contains("  {names_of(rig, link)}: {advice}.\n")
+    }
+  }
+
+  expect refused > 400
+}
+
+test "an address that a change gives up isn't taken for an unlisted device's" {
+  devices = ["2.0.0.5/8", "10.0.0.1/8 locked", "10.0.0.2/8 @pit", "2.0.0.5/8 @pit"]
+  rig = rig_of(devices, [(0, 1), (1, 2)])
+  text = report_on(Rig { ..rig, scan: scan_of(rig, ["2.0.0.5", "10.0.0.1"]) }).text()
+  expect text.contains("  d1 and d2: they need a cable between stage and pit.\n")
+}
+
+test "an unlisted address needs attention, though nothing else is wrong" {
+  rig = rig_of(["10.0.0.1/8"], [])
+  expect not report_on(Rig { ..rig, scan: scan_of(rig, ["10.0.0.1", "10.0.0.2"]) }).is_clear
 }
