@@ -6,6 +6,7 @@ import ./report { Report, is_all_well }
 import ./rig { Rig }
 import ./scan_files
 import ./search
+import ./settling { settle }
 import ./sheets { TextFile }
 
 // Predicts which lighting devices can talk to each other. Each SHEET is a CSV file with the columns
@@ -31,7 +32,7 @@ fn read_files(files: [cli.File]) -> List<TextFile> {
 
 fn with_scans(rig: Rig, files: [TextFile]) -> Rig {
   if files.is_empty() { return rig }
-  Rig { ..rig, scan: scan_files.load(files, rig.devices) }
+  settle(rig, scan_files.load(files, rig.devices))
 }
 
 fn report_error(exit_code: u8, message: Str) -> u8 {

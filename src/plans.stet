@@ -30,11 +30,11 @@ pub type Plan { pub readonly rig: Rig, pub readonly changes: List<Setting?> }
     }
   }
 
-  // A new address is one that no device may have now, and that no other is given.
+  // A new address is no reading of one on the sheets, settled or not, and no other is given it.
   claim every index, change in @changes {
     if change is some(setting) and @rig.devices[index].address.reading.only() != setting.address {
       every other, device in @rig.devices {
-        not device.address.reading.candidates().has(setting.address)
+        not device.address.reading.on_sheet().has(setting.address)
           and (other == index or @changes[other]?.address != setting.address)
       }
     }

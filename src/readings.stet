@@ -5,6 +5,7 @@ import ./glibc { Glibc }
 pub type Reading =
   | plain(u32)                        // inet_pton and inet_aton agree
   | padded(decimal: u32, aton: u32?)  // an address or a length with leading zeros, octal to aton
+  | settled(found: u32, other: u32)   // a padded address, once a scan has ruled out one reading
   | irregular(aton: u32)              // only aton takes it, as when it's shortened or hexadecimal
   | annotated(List<u32>)              // what a person may read, as in 10.0.0.5/24 or 10,0,0,5
   | unreadable
@@ -106,7 +107,7 @@ fn without_leading_zeros(number: Str) -> Str {
 // The different addresses that the device is known to be able to have.
 pub fn Reading.candidates(self) -> List<u32> {
   match self {
-    :plain(address) | :irregular(address) => [address]
+    :plain(address) | :settled(address, _) | :irregular(address) => [address]
     :padded(decimal, some(octal)) if octal != decimal => [decimal, octal]
     :padded(decimal, _) => [decimal]
     :annotated(addresses) => addresses
@@ -114,12 +115,24 @@ pub fn Reading.candidates(self) -> List<u32> {
   }
 }
 
+// The candidates, and any that a scan has ruled out.
+pub fn Reading.on_sheet(self) -> List<u32> {
+  if self is :settled(found, other) { [found, other] } else { @candidates() }
+}
+
+// If this is a padded address with two readings, and that's one of them, returns the other.
+pub fn Reading.other_than(self, address: u32) -> u32? {
+  :padded(decimal, some(octal)) = self else return none
+  if decimal == octal or not @may_be(address) { return none }
+  if address == decimal { octal } else { decimal }
+}
+
 // This and `only` are asked of every device for each connection, so they make no list.
 pub fn Reading.may_be(self, address: u32) -> Bool {
   claim result == @candidates().has(address)
 
   match self {
-    :plain(read) | :irregular(read) => read == address
+    :plain(read) | :settled(read, _) | :irregular(read) => read == address
     :padded(decimal, aton) => decimal == address or aton == address
     :annotated(addresses) => addresses.has(address)
     :unreadable => false
@@ -128,14 +141,14 @@ pub fn Reading.may_be(self, address: u32) -> Bool {
 
 // Whether the device must have one of the candidates. A shortened address is as likely to be a slip
 // in copying as what inet_aton makes of it, so it could stand for anything.
-pub fn Reading.is_known(self) -> Bool { self is :plain(_) | :padded(_, _) }
+pub fn Reading.is_known(self) -> Bool { self is :plain(_) | :padded(_, _) | :settled(_, _) }
 
 // The address, if there's only one that the device can have.
 pub fn Reading.only(self) -> u32? {
   claim result == if @is_known() and @candidates() is [address] { some(address) } else { none }
 
   match self {
-    :plain(address) => address
+    :plain(address) | :settled(address, _) => address
     :padded(decimal, aton) if aton is none or aton == decimal => decimal
     else => none
   }

@@ -130,6 +130,7 @@ spec fn are_verdicts_on(rig: Rig, verdicts: [Verdict]) -> Bool {
 type Findings {
   queries: List<Text>,
   duplicates: List<Text>,
+  settled: Int,
   unlisted: List<Text>,
   silent: List<Text>,
   verdicts: List<Verdict>,
@@ -144,6 +145,7 @@ fn Findings.of(rig: Rig) -> Findings {
   Findings {
     queries: rig.devices.flat_map(device => queries_on(device)),
     duplicates: rig.duplicates().map(duplicate => describe_duplicate(rig, duplicate)),
+    settled: rig.devices.count(device => device.address.reading is :settled(_, _)),
     unlisted: rig.unlisted().map(answer => describe_answer(answer)),
     silent: rig.silent().map(device => with_run(device)),
     verdicts: rig.links.map(link => rig.verdict(link)),
@@ -160,6 +162,7 @@ fn Findings.is_clear(self) -> Bool {
 
 fn Findings.scan_totals(self) -> Text {
   totals = [
+    "{@settled.with_commas()} settled",
     "{@unlisted.size.with_commas()} not on the sheets",
     "{@silent.size.with_commas()} silent",
   ]
@@ -195,8 +198,10 @@ fn query(device: Device, what: Str, entry: Entry) -> Text {
     // Only a mask can be plain and still be queried.
     :plain(_) => "isn't a row of ones and then zeros, so devices may treat it differently"
     :padded(_, _) if entry.is_length() => "is a length with padding"
-    :padded(decimal, some(octal)) if octal != decimal =>
-      "could be {dotted(decimal)} or, as inet_aton reads it, {dotted(octal)}. inet_pton refuses it"
+    :padded(decimal, some(octal)) if octal != decimal => both_readings(decimal, octal)
+    // The same digits are never more in octal.
+    :settled(found, other) =>
+      "{both_readings(max(found, other), min(found, other))}. The scan found {dotted(found)}"
     :padded(decimal, some(_)) => "is {dotted(decimal)} to inet_aton, but inet_pton refuses it"
     :padded(decimal, none) => "looks like {dotted(decimal)}, but inet_aton and inet_pton refuse it"
     :irregular(aton) =>
@@ -207,6 +212,10 @@ fn query(device: Device, what: Str, entry: Entry) -> Text {
   }
 
   "{device.name}: the {what} \"{entry.written}\" {doubt}."
+}
+
+fn both_readings(decimal: u32, octal: u32) -> Text {
+  "could be {dotted(decimal)} or, as inet_aton reads it, {dotted(octal)}. inet_pton refuses it"
 }
 
 fn describe_duplicate(rig: Rig, duplicate: Duplicate) -> Text {

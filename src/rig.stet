@@ -19,14 +19,14 @@ pub spec fn Rig.has_answered(self, address: u32) -> Bool {
 // The addresses that no change may give out, on any run.
 pub fn Rig.taken(self) -> Set<u32> {
   claim every device in @devices {
-    every address in device.address.reading.candidates() { result.has(address) }
+    every address in device.address.reading.on_sheet() { result.has(address) }
   }
 
   claim every address: u32 {
     if @has_answered(address) { result.has(address) }
   }
 
-  written = @devices.flat_map(device => device.address.reading.candidates())
+  written = @devices.flat_map(device => device.address.reading.on_sheet())
   answered = @scan.map(scan => scan.answers.map(answer => answer.address)) else []
   Set.of(written + answered)
 }
@@ -212,7 +212,7 @@ spec fn Rig.may_hold(self, index: Size, run: Str, address: u32) -> Bool {
 }
 
 // The devices that may have each address on each run.
-type Holders = Map<(Text, u32), List<Size>>
+pub type Holders = Map<(Text, u32), List<Size>>
 
 spec fn is_listed(holders: Holders, index: Size, run: Text, address: u32) -> Bool {
   holders.get((run, address)) is some(listed) and listed.has(index)
@@ -232,7 +232,7 @@ spec fn Rig.has_only_holders_in(self, holders: Holders) -> Bool {
   }
 }
 
-fn Rig.holders_by_address(self) -> Holders {
+pub fn Rig.holders_by_address(self) -> Holders {
   claim @is_listed_up_to(result, @devices.size) and @has_only_holders_in(result)
 
   var holders = Holders()

@@ -1,0 +1,66 @@
+// Finds the padded addresses that have one reading in all the ways that best explain a scan.
+//
+// Trying every way would take too long. Instead, a device is assigned to an answer that no other
+// can explain, which may leave its other reading with just one holder, and so on. A device that's
+// never assigned can go either way at no loss, since others can stand in for it.
+import ./devices { Device, Entry }
+import ./rig { Holders, Rig }
+import ./scans { Answer, Scan }
+
+// Returns the rig with this scan, and with each address that it settles.
+pub fn settle(rig: Rig, scan: Scan) -> Rig {
+  holders = rig.holders_by_address()
+  var assigned = assign(rig, holders, scan.answers)
+  release_ties(holders, scan.answers, edit assigned)
+  devices = List.filled_by(assigned.size, index => {
+    if assigned[index] is some(found) {
+      settled_at(rig.devices[index], found)
+    } else {
+      rig.devices[index]
+    }
+  })
+
+  Rig { devices, links: rig.links, scan }
+}
+
+fn settled_at(device: Device, found: u32) -> Device {
+  other = device.address.reading.other_than(found) else panic("only two readings can be settled")
+  Device { ..device, address: Entry { ..device.address, reading: :settled(found, other) } }
+}
+
+fn holders_of(holders: Holders, answer: Answer) -> [Size] {
+  if holders.get((answer.run, answer.address)) is some(indexes) { indexes } else { [] }
+}
+
+// The devices that have this answer as a reading, and haven't been assigned their other one.
+fn explainers(holders: Holders, assigned: [u32?], answer: Answer) -> List<Size> {
+  holders_of(holders, answer)
+    .filter(index => assigned[index] is none or assigned[index] == answer.address)
+}
+
+// Returns the address that each device is needed for, if any.
+fn assign(rig: Rig, holders: Holders, answers: [Answer]) -> List<u32?> {
+  answered = Set.of(answers)
+  var assigned: List<u32?> = rig.devices.map(_ => none), pending = copy answers
+  while pending.pop() is some(answer) {
+    [index] = explainers(holders, assigned, answer) else continue
+    other = rig.devices[index].address.reading.other_than(answer.address) else continue
+    if assigned[index] is not none { continue }
+    assigned[index] = answer.address
+    vacated = Answer { ..answer, address: other }
+    if answered.has(vacated) { pending.push(vacated) }
+  }
+
+  assigned
+}
+
+// If an answer is left unexplained, a device that has it as a reading could as well explain it.
+// That would leave the device's own answer unexplained, and so on, so none of those is settled.
+fn release_ties(holders: Holders, answers: [Answer], edit assigned: List<u32?>) {
+  var unexplained = answers.filter(answer => explainers(holders, assigned, answer).is_empty())
+  while unexplained.pop() is some(answer) {
+    for index in holders_of(holders, answer) {
+      if assigned[index].take() is some(address) { unexplained.push(Answer { ..answer, address }) }
+    }
+  }
+}
