@@ -128,7 +128,7 @@ pub fn random_model(seed: Int, max_units: Int, mix: Mix) -> Model {
   model
 }
 
-fn Model.rig(self) -> Rig {
+pub fn Model.rig(self) -> Rig {
   devices = @units.map(unit => Device {
     name: "device",
     address: Entry.of_address(unit.address.text),
