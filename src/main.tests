@@ -1,6 +1,8 @@
 // These tests run the real main on a simulated machine.
+import random
 import server/scenarios { CommandResult, run_command, write_file }
-import ./model { Mix, random_model }
+import ./model { Mix, random_model, written_out }
+import ./pings { random_pings }
 import ./printouts
 
 const header = "name,address,mask,run,ladder,locked,needs\n"
@@ -594,4 +596,45 @@ test "a new address avoids every scan, and a reading that was ruled out" with sc
 
     """
   expect_scanned(rows, scans, CommandResult { exit_code: 1, stdout })
+}
+
+test "the scan's sections come between the duplicates and the one-way pairs" with scenarios {
+  with_sheets(() => {
+    write_file("rental.csv", "{header}Hazer,10.0.1.2,8,stage,no,no,\n")
+    write_file("scan.txt", "run: stage\n10.0.1.2\n10.0.0.9\n")
+    expect run_command("tour.csv narrow.csv rental.csv --scan scan.txt").stdout.starts_with("""
+      Duplicates
+        10.0.1.2 on stage: Node, Hazer
+
+      Not on the sheets: these addresses answered the scan
+        10.0.0.9 on stage
+
+      Didn't answer the scan
+        Desk on stage
+
+      One-way pairs
+      """)
+  })
+}
+
+test "with scans too, the report and the exit code are what the model gives" with scenarios {
+  mix = each(Mix.all)
+  scenarios.run(main, autostart: false, () => {
+    var rng = random.new(3)
+    for seed in 0..300 {
+      model = random_model(seed, 9, mix)
+      heard = random_pings(edit rng, model)
+      var scans: List<Text> = [heard.runs.map(run => "run: {run}\n").join(""), ""]
+      for (run, address) in heard.replies + heard.replies.first_items(2) {
+        scans[rng.below(2)].add("run: {run.upper_ascii()}\n{written_out(address)}\n")
+      }
+
+      write_file("rig.csv", header + printouts.rows_of(model).join(""))
+      for index, scan in scans { write_file("{index}.txt", scan) }
+      result = run_command("--scan 0.txt rig.csv --scan 1.txt")
+      is_clear = printouts.is_all_well(model) and printouts.agrees_with_scan(model, heard)
+      expect result.stderr == "" and result.exit_code == if is_clear { 0 } else { 1 }
+      printouts.expect_true_of_scan(model, heard, result.stdout)
+    }
+  })
 }

@@ -1,6 +1,7 @@
 // Reads a printed report as a crew would, and holds each part of it against the model. It uses none
 // of the program's code. The model has at most ten units, so no name is part of another.
 import ./model { Mask, Model, Unit, ones, plain_spelling, written_out }
+import ./pings { Pings, settled }
 
 fn name_of(index: Size) -> Text { "Unit{index}" }
 
@@ -202,4 +203,61 @@ fn expect_leftovers(after: Model, report: Str) {
   lines = under(report, "Left to sort out")
   expect lines.size == subjects.size
   for subject in subjects { expect lines.any(line => line.starts_with("{subject}: ")) }
+}
+
+fn unlisted(model: Model, pings: Pings) -> List<Text> {
+  var lines = List<Text>()
+  for first in model.units {
+    for (run, address) in pings.replies.sorted() {
+      is_listed = model.units.any(unit => unit.run == run and unit.address.meanings.has(address))
+      if run == first.run and not is_listed { lines.push_unique("{written_out(address)} on {run}") }
+    }
+  }
+
+  lines
+}
+
+fn silent(model: Model, pings: Pings) -> List<Text> {
+  var lines = List<Text>()
+  for index, unit in model.units {
+    has_replied = unit.address.meanings.any(address => pings.replies.has((unit.run, address)))
+    if pings.runs.has(unit.run) and unit.address.guesses.is_empty() and not has_replied {
+      lines.push("{name_of(index)} on {unit.run}")
+    }
+  }
+
+  lines
+}
+
+pub fn agrees_with_scan(model: Model, pings: Pings) -> Bool {
+  unlisted(model, pings).is_empty() and silent(model, pings).is_empty()
+}
+
+// With a scan, the report is true of the settled model, and says where the scan and sheets differ.
+pub fn expect_true_of_scan(written: Model, pings: Pings, report: Str) {
+  model = settled(written, pings)
+  expect_true_of(model, report)
+  expect under(report, "Not on the sheets") == unlisted(written, pings)
+  expect under(report, "Didn't answer the scan") == silent(written, pings)
+
+  finds = under(report, "Queries").filter(line => line.contains("The scan found"))
+  after = typed_in(model, under(report, "Suggested changes"))
+  var count = 0
+  for index, unit in model.units {
+    if unit != written.units[index] {
+      expect finds[count].starts_with(query_start(index, "address", unit.address.text))
+      expect finds[count].ends_with(". The scan found {written_out(unit.address.meanings[0])}.")
+      count += 1
+    }
+
+    if after.units[index].address != unit.address {
+      new = after.units[index].address.meanings[0]
+      expect not pings.replies.any(reply => reply.1 == new)
+      expect not written.units.any(other => other.address.meanings.has(new))
+    }
+  }
+
+  expect finds.size == count
+  totals = "{count} settled, {unlisted(written, pings).size} not on the sheets"
+  expect report.contains("Scan: {totals}, {silent(written, pings).size} silent.\nAs written: ")
 }
