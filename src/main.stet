@@ -2,11 +2,11 @@
 import cli
 import io
 import system
-import ./report { Report, is_all_well }
+import ./report { Report, agrees_with_scan, is_all_well }
 import ./rig { Rig }
 import ./scan_files
 import ./search
-import ./settling { settle }
+import ./settling { is_settling_of, settle }
 import ./sheets { TextFile }
 
 // Predicts which lighting devices can talk to each other. Each SHEET is a CSV file with the columns
@@ -31,6 +31,14 @@ fn read_files(files: [cli.File]) -> List<TextFile> {
 }
 
 fn with_scans(rig: Rig, files: [TextFile]) -> Rig {
+  claim if succeeds { is_settling_of(rig, result) }
+  claim if files.is_empty() { succeeds and result == rig }
+  claim if succeeds and not files.is_empty() {
+    any scan_files.load(given, devices) returned scan {
+      given == files and devices == rig.devices and result == settle(rig, scan)
+    }
+  }
+
   if files.is_empty() { return rig }
   settle(rig, scan_files.load(files, rig.devices))
 }
@@ -41,8 +49,10 @@ fn report_error(exit_code: u8, message: Str) -> u8 {
 
 // Prints the report, and returns the exit code.
 fn check_rig(rig: Rig) -> u8 {
-  claim if result == 0 { is_all_well(rig) }
-  claim if result == 1 { not is_all_well(rig) or not rig.duplicates().is_empty() }
+  claim if result == 0 { is_all_well(rig) and agrees_with_scan(rig) }
+  claim if result == 1 {
+    not is_all_well(rig) or not rig.duplicates().is_empty() or not agrees_with_scan(rig)
+  }
 
   // With 0 or 1, the crew has seen the whole report on this rig, and nothing else.
   claim if result <= 1 {

@@ -4,7 +4,7 @@ import ./devices { Device, Entry }
 import ./plans { Plan }
 import ./readings { dotted }
 import ./rig { Duplicate, Link, Rig, Verdict, certain_sight, sight }
-import ./scans { Answer }
+import ./scans { Answer, is_on_sheets }
 import ./sections { Heading, Section, laid_out, lay_out }
 import ./subnets { Setting, mask_of }
 
@@ -25,6 +25,13 @@ pub spec fn is_all_well(rig: Rig) -> Bool {
   every device in rig.devices { is_plain(device) }
     and every index in 0..rig.devices.size { not rig.may_clash(index) }
     and every link in rig.links { rig.is_sure_to_work(link) }
+}
+
+// If there's a scan, all that answered is on the sheets, and all that should have answered did.
+pub spec fn agrees_with_scan(rig: Rig) -> Bool {
+  scan = rig.scan else return true
+  every answer in scan.answers { is_on_sheets(rig.devices, answer) }
+    and every device in rig.devices { not scan.has_missed(device) }
 }
 
 // An address or a mask that isn't plain has a query of its own, whatever else is queried.
@@ -56,8 +63,8 @@ spec fn is_allowed_change(plan: Plan, line: Text) -> Bool {
 
 // As far as its sheet tells, the device could have this address.
 spec fn could_have(device: Device, address: u32) -> Bool {
-  device.address.reading is not :plain(_) | :padded(_, _)
-    or device.address.reading.candidates().has(address)
+  device.address.reading is not :plain(_) | :padded(_, _) | :settled(_, _)
+    or device.address.reading.on_sheet().has(address)
 }
 
 // The device could already have a new address that the plan gives out on its run.
@@ -72,7 +79,8 @@ spec fn is_at_risk(plan: Plan, device: Device) -> Bool {
 
 pub fn Report.of(plan: Plan) -> Report {
   spec rig = plan.rig
-  claim result.is_clear == (is_all_well(rig) and rig.duplicates().is_empty())
+  claim result.is_clear
+    == (is_all_well(rig) and rig.duplicates().is_empty() and agrees_with_scan(rig))
 
   // The connections that are listed as passing are just those that work.
   claim result.under(:passing)
@@ -80,6 +88,19 @@ pub fn Report.of(plan: Plan) -> Report {
 
   claim has_every_query(rig, result.under(:queries))
   claim result.under(:duplicates) == rig.duplicates().map(found => describe_duplicate(rig, found))
+
+  claim result.under(:unlisted) == rig.unlisted().map(answer => describe_answer(answer))
+  claim result.under(:silent) == rig.silent().map(device => with_run(device))
+
+  // No address that answered goes unnoticed, and nor does a device that didn't.
+  claim if rig.scan is some(scan) {
+    every answer in scan.answers {
+      is_on_sheets(rig.devices, answer) or result.under(:unlisted).has(describe_answer(answer))
+    }
+      and every device in rig.devices {
+        not scan.has_missed(device) or result.under(:silent).has(with_run(device))
+      }
+  }
 
   claim are_changes_in(plan, result.under(:changes))
 
@@ -140,6 +161,9 @@ fn Findings.of(rig: Rig) -> Findings {
   claim has_every_query(rig, result.queries)
   claim result.queries.is_empty() or any device in rig.devices { not is_plain(device) }
   claim result.duplicates == rig.duplicates().map(found => describe_duplicate(rig, found))
+  claim result.unlisted == rig.unlisted().map(answer => describe_answer(answer))
+  claim result.silent == rig.silent().map(device => with_run(device))
+  claim (result.unlisted.is_empty() and result.silent.is_empty()) == agrees_with_scan(rig)
   claim are_verdicts_on(rig, result.verdicts)
 
   Findings {

@@ -7,8 +7,28 @@ import ./devices { Device, Entry }
 import ./rig { Holders, Rig }
 import ./scans { Answer, Scan }
 
+// Nothing differs, but that an address with two readings may be settled at one of them.
+pub spec fn is_settling_of(rig: Rig, after: Rig) -> Bool {
+  after.links == rig.links
+    and after.devices.size == rig.devices.size
+    and every index, device in rig.devices {
+      after.devices[index] == device or is_settled_as(device, after.devices[index])
+    }
+}
+
+spec fn is_settled_as(device: Device, after: Device) -> Bool {
+  after == Device { ..device, address: after.address }
+    and after.address.written == device.address.written
+    and device.address.reading is :padded(decimal, some(octal))
+    and decimal != octal
+    and (after.address.reading == :settled(decimal, octal)
+      or after.address.reading == :settled(octal, decimal))
+}
+
 // Returns the rig with this scan, and with each address that it settles.
 pub fn settle(rig: Rig, scan: Scan) -> Rig {
+  claim result.scan == scan and is_settling_of(rig, result)
+
   holders = rig.holders_by_address()
   var assigned = assign(rig, holders, scan.answers)
   release_ties(holders, scan.answers, edit assigned)
