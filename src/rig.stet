@@ -218,7 +218,7 @@ spec fn is_listed(holders: Holders, index: Size, run: Text, address: u32) -> Boo
   holders.get((run, address)) is some(listed) and listed.has(index)
 }
 
-spec fn Rig.is_listed_up_to(self, holders: Holders, end: Int) -> Bool {
+pub spec fn Rig.is_listed_up_to(self, holders: Holders, end: Int) -> Bool {
   every index, device in @devices {
     every address in device.address.reading.candidates() {
       if index < end { is_listed(holders, index, device.run, address) }

@@ -5,7 +5,7 @@
 // never assigned can go either way at no loss, since others can stand in for it.
 import ./devices { Device, Entry }
 import ./rig { Holders, Rig }
-import ./scans { Answer, Scan }
+import ./scans { Answer, Scan, is_reading_of }
 
 // Nothing differs, but that an address with two readings may be settled at one of them.
 pub spec fn is_settling_of(rig: Rig, after: Rig) -> Bool {
@@ -25,9 +25,39 @@ spec fn is_settled_as(device: Device, after: Device) -> Bool {
       or after.address.reading == :settled(octal, decimal))
 }
 
+// `actual` has the address that each device really has. Each answer came from a device on that run
+// whose sheet shows it as a reading. The other devices may be off, and may have any address.
+spec fn accounts_for(rig: Rig, actual: [u32], answers: [Answer]) -> Bool {
+  actual.size == rig.devices.size and every answer in answers {
+    any index, device in rig.devices {
+      is_reading_of(device, answer) and actual[index] == answer.address
+    }
+  }
+}
+
+spec fn agrees_with(assigned: [u32?], actual: [u32]) -> Bool {
+  every index, address in assigned { address is none or address == actual.get(index) }
+}
+
 // Returns the rig with this scan, and with each address that it settles.
 pub fn settle(rig: Rig, scan: Scan) -> Rig {
   claim result.scan == scan and is_settling_of(rig, result)
+
+  // Both readings stay on the sheet, and so no plan can give out either.
+  claim every index, device in rig.devices {
+    every address in device.address.reading.candidates() {
+      result.devices[index].address.reading.on_sheet().has(address)
+    }
+  }
+
+  // If only listed devices answered, none is settled at an address that it doesn't have.
+  claim every actual: List<u32> {
+    if accounts_for(rig, actual, scan.answers) {
+      every index, device in result.devices {
+        device == rig.devices[index] or device.address.reading.only() == actual[index]
+      }
+    }
+  }
 
   holders = rig.holders_by_address()
   var assigned = assign(rig, holders, scan.answers)
@@ -60,9 +90,21 @@ fn explainers(holders: Holders, assigned: [u32?], answer: Answer) -> List<Size> 
 
 // Returns the address that each device is needed for, if any.
 fn assign(rig: Rig, holders: Holders, answers: [Answer]) -> List<u32?> {
+  proved require rig.is_listed_up_to(holders, rig.devices.size)
+  claim result.size == rig.devices.size
+  claim every actual: List<u32> {
+    if accounts_for(rig, actual, answers) { agrees_with(result, actual) }
+  }
+
   answered = Set.of(answers)
   var assigned: List<u32?> = rig.devices.map(_ => none), pending = copy answers
   while pending.pop() is some(answer) {
+    invariant assigned.size == rig.devices.size
+    invariant every waiting in pending { answers.has(waiting) }
+    invariant every actual: List<u32> {
+      if accounts_for(rig, actual, answers) { agrees_with(assigned, actual) }
+    }
+
     [index] = explainers(holders, assigned, answer) else continue
     other = rig.devices[index].address.reading.other_than(answer.address) else continue
     if assigned[index] is not none { continue }
@@ -77,6 +119,9 @@ fn assign(rig: Rig, holders: Holders, answers: [Answer]) -> List<u32?> {
 // If an answer is left unexplained, a device that has it as a reading could as well explain it.
 // That would leave the device's own answer unexplained, and so on, so none of those is settled.
 fn release_ties(holders: Holders, answers: [Answer], edit assigned: List<u32?>) {
+  claim assigned.size == (old assigned).size
+  claim every index, address in assigned { address is none or address == (old assigned)[index] }
+
   var unexplained = answers.filter(answer => explainers(holders, assigned, answer).is_empty())
   while unexplained.pop() is some(answer) {
     for index in holders_of(holders, answer) {
