@@ -35,6 +35,8 @@ expect_text err 'the report is incomplete'
 printf 'name\n\377\n' > latin1.csv
 expect_exit 2 latin1.csv
 expect_text err 'UTF-8'
+expect_exit 2 --scan latin1.csv answered.csv
+expect_text err 'UTF-8'
 
 expect_exit 0 --help
 expect_text out usage
