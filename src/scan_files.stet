@@ -18,8 +18,7 @@ pub fn load(files: [TextFile], devices: [Device]) -> Scan {
 
   spellings = Map.of(devices, device => (key_of(device.run), device.run))
   var pooled = Scan { runs: [], answers: [] }
-  for done, file in files {
-    invariant every earlier in 0..done { read_file(files[earlier], _) returned _ }
+  for file in files {
     invariant every read_file(_, _) returned earlier { includes(pooled, earlier) }
 
     scan = read_file(file, spellings)

@@ -47,6 +47,8 @@ pub fn load(sheets: [TextFile]) -> Rig {
   }
 
   rig = Rig { devices: devices_of(rows), links: links_of(rows) }
+
+  // The rows hold all that's in each table, and the rig holds all that's in the rows.
   prove every sheet in sheets {
     if csv.rows(sheet.text, ',') returns table { holds_all_of(rig, table) }
   } by {
