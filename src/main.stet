@@ -71,7 +71,8 @@ fn main() -> u8 {
   // Apart from --help, 0 means that the sheets were read and there's nothing to query or mend.
   claim if result == 0 {
     cli.read<Options>(_, _, _, _, _) failed _
-      or any sheets.load(_) returned rig { is_all_well(rig) }
+      or (any sheets.load(_) returned rig { is_all_well(rig) }
+        and any with_scans(_, _) returned scanned { agrees_with_scan(scanned) })
   }
 
   // No sheet on the command line is left out.

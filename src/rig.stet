@@ -1,6 +1,6 @@
 // All the devices in the building, and whether each required connection will work.
 import ./devices { Device }
-import ./scans { Answer, Scan }
+import ./scans { Answer, Scan, is_on_sheets }
 import ./subnets { Setting, is_local, see_each_other }
 
 // A required connection, between two positions in the list of devices.
@@ -9,8 +9,21 @@ pub data Link { first: Size, second: Size }
 pub data Rig { devices: List<Device>, links: List<Link>, scan: Scan? = none }
   where links.all(link => link.first < devices.size and link.second < devices.size)
 
-pub fn Rig.unlisted(self) -> List<Answer> { @scan?.unlisted(@devices) else [] }
-pub fn Rig.silent(self) -> List<Device> { @scan?.silent(@devices) else [] }
+pub fn Rig.unlisted(self) -> List<Answer> {
+  claim every answer in result {
+    @scan is some(scan) and scan.answers.has(answer) and not is_on_sheets(@devices, answer)
+  }
+
+  @scan?.unlisted(@devices) else []
+}
+
+pub fn Rig.silent(self) -> List<Device> {
+  claim every device in result {
+    @devices.has(device) and @scan is some(scan) and scan.has_missed(device)
+  }
+
+  @scan?.silent(@devices) else []
+}
 
 pub spec fn Rig.has_answered(self, address: u32) -> Bool {
   @scan is some(scan) and any answer in scan.answers { answer.address == address }
