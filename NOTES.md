@@ -1,7 +1,7 @@
 # Notes
 
 ## Open questions about the spec
-None.
+- **Should the report warn when more addresses answered than the listed devices can have?** It doesn't. If a lone `021` is on a run where both 21 and 17 answered, one of them is some other device. Each is a reading, so as the ticket says, neither goes under "Not on the sheets". The address stays queried and unsettled.
 
 ## Rules that must always hold
 1. A connection passes only when each end sees the other as local, on the same cable run, under every reading of their addresses that a scan hasn't ruled out.
