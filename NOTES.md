@@ -1,7 +1,9 @@
 # Notes
 
 ## Open questions about the spec
-- **Should the report warn when more addresses answered than the listed devices can have?** It doesn't. If a lone `021` is on a run where both 21 and 17 answered, one of them is some other device. Each is a reading, so as the ticket says, neither goes under "Not on the sheets". The address stays queried and unsettled.
+- **Is it right that `--no-ladder` leaves out some changes on the floor too?** The ticket keeps them all, but that can break rule 5. If a console and a truss node work together and were both to move to the house's subnet, moving just the console cuts the node off. So rule 5 wins, and the console's change is left out.
+- **Should the line that's then left say `it may take a ladder.`?** By the ticket's wording, it does only if one of its own devices takes a ladder. So the console and a rack on the floor get `no safe change was found, though there may be one.`
+- **Should `--no-ladder` look for other changes on the floor?** It only leaves changes out. So it can miss a mend from the floor where the full list used a ladder, and can keep a harmless change that mends nothing without one that was left out.
 
 ## Rules that must always hold
 1. A connection passes only when each end sees the other as local, on the same cable run, under every reading of their addresses that a scan hasn't ruled out.
@@ -17,10 +19,13 @@
 11. If all that answered a scan is on the sheets, on that run, with a plain or padded address, no device is settled at an address that it doesn't have, whichever devices are off.
 12. I'm never told to move a device to an address that answered a scan, on any run.
 13. Every address that answered is a reading of a device on its run, or is reported.
+14. With `--no-ladder`, I'm never told to change a device that takes a ladder.
+15. `--no-ladder` changes nothing that the report says of the rig as written, nor the exit code.
 
 ## Other rules
 - A padded address may mean its decimal number or inet_aton's octal one. Its connections pass if they work under both. One that's the same in both, such as `192.168.001.005`, is still queried, and is judged by that one number. So is one that a scan has settled.
 - Of all the ways to leave each two-reading padded address on a scanned run with one reading, the best are those in which the most scanned addresses are a reading of a device on that run. A device is settled if its reading is the same in all of the best ways.
+- If both readings of a lone padded address answer a scan, it stays queried and unsettled, with no other warning, though one of the two is some other device.
 - A scan settles no mask, and no address that could be anything. Every reading of such an address still explains a scanned one, so `10.5` keeps 10.0.0.5 out of "Not on the sheets".
 - In a scan, `run:` is in lower case, and the space after it may be left out. An empty scan file scans no run, and still brings the "Scan:" line, whose numbers have commas as the other totals do.
 - An address that's shortened, hexadecimal, blank or unreadable could be anything, so its connections wait on the query. inet_aton's reading of it still counts as a possible duplicate.
@@ -34,6 +39,8 @@
 - Only required connections are listed as one-way pairs.
 - Mending more problems comes first, then less effort, and then changing a mask rather than an address. One change up a ladder is as much effort as five on the floor.
 - A change is suggested for a connection that a duplicate will still stop, even up a ladder. It counts as much as one that makes a connection pass now, and may be chosen over it.
+- `--no-ladder` starts from the usual changes, and leaves out those up a ladder. It then leaves out as few on the floor as it can, so that the ends of a required connection that may see each other now still do. As without the option, that includes ends with a duplicate address. The rest keep their form and order, and "Check first", "Left to sort out" and the "After" line go by them.
+- With `--no-ladder`, a duplicate or a connection for which no safe change was found ends with `it may take a ladder.` if one of its own devices takes a ladder and isn't locked.
 - No change moves a device to another run. The report asks for a cable instead.
 - Each row stands alone, even if several are ports of one device.
 - An address that could be anything doesn't hold up the changes on its run. "Check first" lists such devices in sheet order, on each run where a device gets a new address. It doesn't look across a cable that the report asks for. A change of mask alone doesn't count, nor does an unknown mask, and the list changes neither the totals nor the exit code.
