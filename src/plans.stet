@@ -5,7 +5,11 @@ import ./rig { Link, Rig }
 import ./subnets { Setting, see_each_other }
 
 // `changes` has an item for each device, which is its new setting, or none if it's left alone.
-pub type Plan { pub readonly rig: Rig, pub readonly changes: List<Setting?> }
+pub type Plan {
+  pub readonly rig: Rig,
+  pub readonly changes: List<Setting?>,
+  pub readonly is_floor_only: Bool = false,  // the crew has no ladder
+}
   claim @changes.size == @rig.devices.size
 
   // Locked equipment is never touched.
@@ -63,20 +67,38 @@ pub fn Plan.checked(rig: Rig, changes: [Setting?]) -> Plan? {
   after = changed(rig, changes)
   for link in rig.links {
     if rig.verdict(link) is :passes and after.verdict(link) is not :passes { return none }
-    first = rig.devices[link.first]
-    second = rig.devices[link.second]
-    if first.run == second.run
-        and not survives(
-          first.settings(),
-          second.settings(),
-          changes[link.first],
-          changes[link.second],
-        ) {
-      return none
-    }
+    if may_break(rig, changes, link) { return none }
   }
 
   Plan { rig, changes }
+}
+
+// Leaves out the changes that take a ladder, and those on the floor that aren't safe without them.
+pub fn Plan.without_ladder(self) -> Plan {
+  var changes = List.filled_by(@changes.size, index => {
+    if @rig.devices[index].needs_ladder { none } else { @changes[index] }
+  })
+
+  // A device that has to stay as it is may hold back its own peers in turn.
+  while @rig.links.first_where(link => is_cut_off(@rig, changes, link)) is some(cut) {
+    changes[cut.first] = none
+    changes[cut.second] = none
+  }
+
+  safe = Plan.checked(@rig, changes) else panic("no end of a connection is left behind")
+  Plan { ..safe, is_floor_only: true }
+}
+
+// Whether just one end of a connection is changed, and that could stop it from working.
+fn is_cut_off(rig: Rig, changes: [Setting?], link: Link) -> Bool {
+  (changes[link.first] is none) != (changes[link.second] is none) and may_break(rig, changes, link)
+}
+
+fn may_break(rig: Rig, changes: [Setting?], link: Link) -> Bool {
+  first = rig.devices[link.first]
+  second = rig.devices[link.second]
+  first.run == second.run
+    and not survives(first.settings(), second.settings(), changes[link.first], changes[link.second])
 }
 
 // The rig as it will be once the changes are made. It has no scan, since they'd put it out of date.
