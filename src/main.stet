@@ -1,4 +1,4 @@
-// loadin [--scan FILE]... SHEET...
+// loadin [--no-ladder] [--scan FILE]... SHEET...
 import cli
 import io
 import system
@@ -15,6 +15,7 @@ import ./sheets { TextFile }
 data Options {
   sheets: Files,
   scans: List<cli.File>,  // the addresses that answered, a line each, below "run: NAME"
+  no_ladder: Bool,        // leave out changes that take a ladder, or are unsafe without those
 }
 
 type Files = List<cli.File> where it.size > 0
@@ -48,7 +49,7 @@ fn report_error(exit_code: u8, message: Str) -> u8 {
 }
 
 // Prints the report, and returns the exit code.
-fn check_rig(rig: Rig) -> u8 {
+fn check_rig(rig: Rig, is_floor_only: Bool) -> u8 {
   claim if result == 0 { is_all_well(rig) and agrees_with_scan(rig) }
   claim if result == 1 {
     not is_all_well(rig) or not rig.duplicates().is_empty() or not agrees_with_scan(rig)
@@ -59,7 +60,8 @@ fn check_rig(rig: Rig) -> u8 {
     any Report.of(plan) returned report { plan.rig == rig and io.printed() == report.text().bytes }
   }
 
-  report = Report.of(search.suggest(rig))
+  full = search.suggest(rig)
+  report = Report.of(if is_floor_only { full.without_ladder() } else { full })
   io.with_stdout(add => add(report.text())) catch e {
     return report_error(3, "the report is incomplete: {e.text()}")
   }
@@ -81,7 +83,7 @@ fn main() -> u8 {
   }
 
   // The rig that's checked is the one that was loaded, with every scan on the command line.
-  claim before check_rig(checked) { with_scans(_, _) returned checked }
+  claim before check_rig(checked, _) { with_scans(_, _) returned checked }
   claim before with_scans(loaded, files) {
     sheets.load(_) returned loaded and any cli.read<Options>(_, _, _, _, _) returned given {
       read_files(given.scans) returned files
@@ -93,5 +95,5 @@ fn main() -> u8 {
   scans = read_files(options.scans) catch e { return report_error(2, "{e.unquoted()}") }
   rig = sheets.load(texts) catch mistake { return report_error(2, mistake.text()) }
   scanned = with_scans(rig, scans) catch mistake { return report_error(2, mistake.text()) }
-  check_rig(scanned)
+  check_rig(scanned, options.no_ladder)
 }

@@ -405,7 +405,7 @@ fn describe_leftovers(plan: Plan, verdicts: [Verdict]) -> List<Text> {
   after = plan.after()
   var lines = List<Text>()
   for duplicate in after.duplicates() {
-    remedy = remedy_for(duplicate.holders.map(index => after.devices[index]))
+    remedy = remedy_for(duplicate.holders.map(index => after.devices[index]), plan.is_floor_only)
     lines.push("{describe_duplicate(after, duplicate)}: {remedy}.")
   }
 
@@ -418,7 +418,7 @@ fn describe_leftovers(plan: Plan, verdicts: [Verdict]) -> List<Text> {
       :separate_runs => cable_advice(after, cabled, link)
       :duplicate => "sort out the duplicate address"
       :unsure => answer_the_query
-      :one_way | :neither_way => remedy_for([first, second])
+      :one_way | :neither_way => remedy_for([first, second], plan.is_floor_only)
     }
 
     lines.push("{names_of(after, link)}: {remedy}.")
@@ -449,8 +449,12 @@ fn with_run(device: Device) -> Text { "{device.name} on {device.run}" }
 
 const answer_the_query = "answer the query, and check again"
 
-fn remedy_for(devices: [Device]) -> Text {
+fn remedy_for(devices: [Device], is_floor_only: Bool) -> Text {
   if devices.any(device => device.setting() is none) { return answer_the_query }
   if devices.all(device => device.is_locked) { return "each is locked, so ask the house" }
+  if is_floor_only and devices.any(device => device.needs_ladder and not device.is_locked) {
+    return "it may take a ladder"
+  }
+
   "no safe change was found, though there may be one"
 }

@@ -221,3 +221,13 @@ test "an unlisted address needs attention, though nothing else is wrong" {
   rig = rig_of(["10.0.0.1/8"], [])
   expect not report_on(Rig { ..rig, scan: scan_of(rig, ["10.0.0.1", "10.0.0.2"]) }).is_clear
 }
+
+test "a ladder is offered only with --no-ladder, and only for a device that isn't locked" {
+  no_change = "  d0 and d1: no safe change was found, though there may be one.\n"
+  high = search.suggest(rig_of(["10.0.0.1/32 locked", "2.0.0.2/8 ladder"], [(0, 1)]))
+  expect Report.of(high).text().contains(no_change)
+  expect Report.of(high.without_ladder()).text().contains("  d0 and d1: it may take a ladder.\n")
+
+  locked = search.suggest(rig_of(["10.0.0.1/32 locked ladder", "2.0.0.2/8"], [(0, 1)]))
+  expect Report.of(locked.without_ladder()).text().contains(no_change)
+}
