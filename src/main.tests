@@ -2,7 +2,7 @@
 import random
 import server/scenarios { CommandResult, run_command, write_file }
 import ./model { Mix, random_model, written_out }
-import ./pings { random_pings }
+import ./pings { random_pings, settled }
 import ./printouts
 
 const header = "name,address,mask,run,ladder,locked,needs\n"
@@ -855,5 +855,31 @@ test "--no-ladder is in the help, and takes no value" with scenarios {
   with_sheets(() => {
     expect run_command("--help").stdout.contains("  --no-ladder  leave out changes")
     expect run_command("--no-ladder=yes tour.csv good.csv").exit_code == 2
+  })
+}
+
+test "with --no-ladder, the report and the exit code are what the model gives" with scenarios {
+  mix = each(Mix.all)
+  is_scanned = each(false, true)
+  arguments = if is_scanned { "--scan scan.txt rig.csv" } else { "rig.csv" }
+  scenarios.run(main, autostart: false, () => {
+    var rng = random.new(4), held_back = 0
+    for seed in 0..500 {
+      drawn = random_model(seed, 9, mix)
+      written = if seed < 250 { drawn } else { drawn.on_tour(edit rng) }
+      heard = random_pings(edit rng, written)
+      lines = heard.runs.map(run => "run: {run}\n")
+        + heard.replies.map(((run, address)) => "run: {run}\n{written_out(address)}\n")
+      write_file("rig.csv", header + printouts.rows_of(written).join(""))
+      write_file("scan.txt", lines.join(""))
+
+      usual = run_command(arguments)
+      result = run_command("--no-ladder {arguments}")
+      expect result.stderr == "" and result.exit_code == usual.exit_code
+      model = if is_scanned { settled(written, heard) } else { written }
+      held_back += printouts.expect_true_from_floor(model, usual.stdout, result.stdout)
+    }
+
+    expect held_back > 40
   })
 }

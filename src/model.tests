@@ -128,6 +128,18 @@ pub fn random_model(seed: Int, max_units: Int, mix: Mix) -> Model {
   model
 }
 
+// Puts most of what isn't locked in one working subnet, so that devices have to move together.
+pub fn Model.on_tour(self, edit rng: random.Rng) -> Model {
+  var toured = copy self
+  for index, unit in @units {
+    if unit.is_locked or rng.below(6) == 0 { continue }
+    toured.units[index].address = plain_spelling(number(2, 0, 0, index + 1))
+    toured.units[index].mask = Mask { text: "8", prefixes: [8] }
+  }
+
+  toured
+}
+
 pub fn Model.rig(self) -> Rig {
   devices = @units.map(unit => Device {
     name: "device",
@@ -173,7 +185,7 @@ fn is_neighbor(viewer: Actual, other: Actual) -> Bool {
   })
 }
 
-fn Model.is_two_way(self, world: [Actual], a: Size, b: Size) -> Bool {
+pub fn Model.is_two_way(self, world: [Actual], a: Size, b: Size) -> Bool {
   @units[a].run == @units[b].run
     and is_neighbor(world[a], world[b])
     and is_neighbor(world[b], world[a])
@@ -284,7 +296,11 @@ test "the changes do no harm, however the queries are answered" {
   for seed in 0..2000 {
     model = random_model(seed, 9, mix)
     plan = search.suggest(model.rig())
-    for world in model.worlds() { model.expect_no_harm(world, with_changes(world, plan)) }
+    from_floor = plan.without_ladder()
+    for world in model.worlds() {
+      model.expect_no_harm(world, with_changes(world, plan))
+      model.expect_no_harm(world, with_changes(world, from_floor))
+    }
   }
 }
 

@@ -261,3 +261,62 @@ pub fn expect_true_of_scan(written: Model, pings: Pings, report: Str) {
   totals = "{count} settled, {unlisted(written, pings).size} not on the sheets"
   expect report.contains("Scan: {totals}, {silent(written, pings).size} silent.\nAs written: ")
 }
+
+// The report with --no-ladder, held against the usual one. The model is already settled. Returns
+// how many changes on the floor had to be left out.
+pub fn expect_true_from_floor(model: Model, usual: Str, report: Str) -> Int {
+  expect_true_of(model, report)
+  expect as_written(report) == as_written(usual)
+  expect not usual.contains("may take a ladder")
+
+  on_floor = under(usual, "Suggested changes").filter(line => line.contains("(floor)"))
+  changes = under(report, "Suggested changes")
+  expect changes == longest_harmless(model, on_floor)
+  expect_ladder_endings(typed_in(model, changes), report)
+  on_floor.size - changes.size
+}
+
+fn as_written(report: Str) -> List<Text> {
+  advice = ["Check first", "Suggested changes", "Left to sort out"]
+  report.split_text("\n\n")
+    .filter(block => not advice.any(heading => block.starts_with(heading)))
+    .map(block => copy block.trim().cut_text("\nAfter ").0)
+}
+
+// Tries every selection of the changes, for the longest that stops no ends from seeing each other.
+fn longest_harmless(model: Model, changes: [Text]) -> List<Text> {
+  var selections: List<List<Text>> = [[]]
+  for line in changes {
+    selections = selections.flat_map(lines => [lines + [line], lines])
+  }
+
+  worlds = model.worlds()
+  for lines in selections.sorted_by(selection => -selection.size) {
+    var is_harmless = true
+    for index, after in typed_in(model, lines).worlds() {
+      for (a, b) in model.needs {
+        if model.is_two_way(worlds[index], a, b) and not model.is_two_way(after, a, b) {
+          is_harmless = false
+        }
+      }
+    }
+
+    if is_harmless { return lines }
+  }
+
+  panic("changing nothing is harmless")
+}
+
+fn expect_ladder_endings(after: Model, report: Str) {
+  for line in under(report, "Left to sort out") {
+    units = List
+      .filled_by(after.units.size, index => index)
+      .filter(index => line.contains(name_of(index)))
+      .map(index => after.units[index])
+    may_help = units.any(unit => unit.needs_ladder and not unit.is_locked)
+    if line.ends_with("though there may be one.") { expect not may_help }
+    if line.ends_with(": it may take a ladder.") {
+      expect may_help and units.all(unit => unit.actuals().size == 1 and unit.run == units[0].run)
+    }
+  }
+}
