@@ -50,7 +50,10 @@ fn report_error(exit_code: u8, message: Str) -> u8 {
 
 // Prints the report, and returns the exit code.
 fn check_rig(rig: Rig, is_floor_only: Bool) -> u8 {
-  claim if result == 0 { is_all_well(rig) and agrees_with_scan(rig) }
+  claim if result == 0 {
+    is_all_well(rig) and rig.duplicates().is_empty() and agrees_with_scan(rig)
+  }
+
   claim if result == 1 {
     not is_all_well(rig) or not rig.duplicates().is_empty() or not agrees_with_scan(rig)
   }
@@ -59,6 +62,8 @@ fn check_rig(rig: Rig, is_floor_only: Bool) -> u8 {
   claim if result <= 1 {
     any Report.of(plan) returned report { plan.rig == rig and io.printed() == report.text().bytes }
   }
+
+  claim before Report.of(plan) { plan.is_floor_only == is_floor_only }
 
   full = search.suggest(rig)
   report = Report.of(if is_floor_only { full.without_ladder() } else { full })
@@ -88,6 +93,11 @@ fn main() -> u8 {
     sheets.load(_) returned loaded and any cli.read<Options>(_, _, _, _, _) returned given {
       read_files(given.scans) returned files
     }
+  }
+
+  // --no-ladder reaches the check just when it's given.
+  claim before check_rig(_, is_floor_only) {
+    any cli.read<Options>(_, _, _, _, _) returned given { given.no_ladder == is_floor_only }
   }
 
   options = cli.read<Options>("loadin") catch e { return cli.report(e) }

@@ -17,6 +17,16 @@ pub type Plan {
     if device.is_locked { @changes[index] is none }
   }
 
+  // Without a ladder, nor is any that takes one.
+  claim every index, device in @rig.devices {
+    if @is_floor_only and device.needs_ladder { @changes[index] is none }
+  }
+
+  // Nor is a device whose setting is in doubt.
+  claim every index, device in @rig.devices {
+    if device.settings().size != 1 { @changes[index] is none }
+  }
+
   // A connection that passed still passes.
   claim every link in @rig.links {
     if @rig.verdict(link) is :passes { changed(@rig, @changes).verdict(link) is :passes }
@@ -53,7 +63,9 @@ pub type Plan {
 
 // Returns none unless the changes are safe.
 pub fn Plan.checked(rig: Rig, changes: [Setting?]) -> Plan? {
-  claim if result is some(plan) { plan.rig == rig and plan.changes == changes }
+  claim if result is some(plan) {
+    plan.rig == rig and plan.changes == changes and not plan.is_floor_only
+  }
 
   if changes.size != rig.devices.size { return none }
   taken = rig.taken()
@@ -75,18 +87,55 @@ pub fn Plan.checked(rig: Rig, changes: [Setting?]) -> Plan? {
 
 // Leaves out the changes that take a ladder, and those on the floor that aren't safe without them.
 pub fn Plan.without_ladder(self) -> Plan {
+  claim result.rig == @rig and result.is_floor_only
+  claim is_part_of(result.changes, @changes)
+
+  // Any of the changes that can safely be made from the floor are kept.
+  claim every kept: List<Setting?> {
+    if @is_safe_from_floor(kept) { is_part_of(kept, result.changes) }
+  }
+
   var changes = List.filled_by(@changes.size, index => {
     if @rig.devices[index].needs_ladder { none } else { @changes[index] }
   })
 
-  // A device that has to stay as it is may hold back its own peers in turn.
-  while @rig.links.first_where(link => is_cut_off(@rig, changes, link)) is some(cut) {
+  // Only ends that were to change together can be parted. One that has to stay as it is may hold
+  // back its own peers in turn.
+  paired = @rig.links.filter(
+    link => @changes[link.first] is not none and @changes[link.second] is not none
+  )
+  while paired.first_where(link => is_cut_off(@rig, changes, link)) is some(cut) {
+    invariant is_part_of(changes, @changes)
+    invariant every index, device in @rig.devices {
+      if device.needs_ladder { changes[index] is none }
+    }
+
+    invariant every kept: List<Setting?> {
+      if @is_safe_from_floor(kept) { is_part_of(kept, changes) }
+    }
+
     changes[cut.first] = none
     changes[cut.second] = none
   }
 
   safe = Plan.checked(@rig, changes) else panic("no end of a connection is left behind")
   Plan { ..safe, is_floor_only: true }
+}
+
+spec fn is_part_of(part: [Setting?], whole: [Setting?]) -> Bool {
+  part.size == whole.size
+    and every index, change in part { change is none or change == whole[index] }
+}
+
+spec fn Plan.is_safe_from_floor(self, kept: [Setting?]) -> Bool {
+  is_part_of(kept, @changes)
+    and every index, device in @rig.devices { not device.needs_ladder or kept[index] is none }
+    and every link in @rig.links {
+      first = @rig.devices[link.first]
+      second = @rig.devices[link.second]
+      first.run != second.run
+        or still_works(first.settings(), second.settings(), kept[link.first], kept[link.second])
+    }
 }
 
 // Whether just one end of a connection is changed, and that could stop it from working.
@@ -166,6 +215,9 @@ pub fn survives(
   new_second: Setting?,
 ) -> Bool {
   claim if result { still_works(firsts, seconds, new_first, new_second) }
+  claim if not result and firsts.size == 1 and seconds.size == 1 {
+    not still_works(firsts, seconds, new_first, new_second)
+  }
 
   if firsts.is_empty() or seconds.is_empty() {
     return loses_no_peer(firsts, new_first) and loses_no_peer(seconds, new_second)

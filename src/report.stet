@@ -46,7 +46,7 @@ spec fn has_every_query(rig: Rig, lines: [Text]) -> Bool {
 }
 
 // Each of the plan's changes has a line, since some work only together. Every line is one of them,
-// to a device that isn't locked.
+// to a device that isn't locked and is within the crew's reach.
 spec fn are_changes_in(plan: Plan, lines: [Text]) -> Bool {
   every index, device in plan.rig.devices {
     if plan.changes[index] is some(setting) { lines.has(describe_change(device, setting)) }
@@ -56,6 +56,7 @@ spec fn are_changes_in(plan: Plan, lines: [Text]) -> Bool {
 spec fn is_allowed_change(plan: Plan, line: Text) -> Bool {
   any index, device in plan.rig.devices {
     not device.is_locked
+      and not (plan.is_floor_only and device.needs_ladder)
       and plan.changes[index] is some(setting)
       and line == describe_change(device, setting)
   }
@@ -134,6 +135,22 @@ pub fn Report.of(plan: Plan) -> Report {
     ],
     totals,
     is_clear: found.is_clear(),
+  }
+}
+
+// Whatever is suggested, and with a ladder or without, the same is said of the rig as written.
+pub proof fn plan_changes_only_advice(one: Plan, other: Plan) {
+  require one.rig == other.rig
+
+  claim if Report.of(one) returns first and Report.of(other) returns second {
+    first.is_clear == second.is_clear
+  }
+
+  claim if Report.of(one) returns first and Report.of(other) returns second {
+    every index, section in first.sections {
+      section.heading is :check_first | :changes | :leftovers
+        or second.sections.get(index) == section
+    }
   }
 }
 

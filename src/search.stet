@@ -24,7 +24,7 @@ data Price { rank: Int, effort: F64, typing: F64 }
 type Offer { move: Move, price: Price }
 
 pub fn suggest(rig: Rig) -> Plan {
-  claim result.rig == rig
+  claim result.rig == rig and not result.is_floor_only
 
   cheap = search_by(rig, :cheapest_first)
   big = search_by(rig, :biggest_first)
