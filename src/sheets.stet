@@ -52,6 +52,7 @@ pub fn load(sheets: [TextFile]) -> Rig {
   prove every sheet in sheets {
     if csv.rows(sheet.text, ',') returns table { holds_all_of(rig, table) }
   } by {
+    // This joins those two facts, a sheet at a time.
     if csv.rows(sheet.text, ',') returns table { rows_reach_rig(table, rows, rig) }
   }
 
