@@ -3,7 +3,7 @@
 ## Open questions about the spec
 - **Is it right that `--no-ladder` leaves out some changes on the floor too?** The ticket keeps them all, but that can break rule 5. If a console and a truss node work together and were both to move to the house's subnet, moving just the console cuts the node off. So rule 5 wins, and the console's change is left out.
 - **Should the line that's then left say `it may take a ladder.`?** By the ticket's wording, it does only if one of its own devices takes a ladder. So the console and a rack on the floor get `no safe change was found, though there may be one.`
-- **Should `--no-ladder` look for other changes on the floor?** It only leaves changes out. So it can miss a mend from the floor where the full list used a ladder, and can keep a harmless change that mends nothing without one that was left out.
+- **Should `--no-ladder` look for other changes on the floor?** It only leaves changes out. So it can miss a mend from the floor where the full list used a ladder, and can keep a harmless change that mends nothing without one that was left out. If the console that everything needs has to stay put, that can be most of the list.
 
 ## Rules that must always hold
 1. A connection passes only when each end sees the other as local, on the same cable run, under every reading of their addresses that a scan hasn't ruled out.
