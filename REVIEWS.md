@@ -78,3 +78,95 @@ So README.md shouldn't call those jobs proved.
 - A scan's run keeps the scan's spelling, and so matches no device.
 - With `--no-ladder`, an empty list is cut down in place of the usual one.
 - With `--no-ladder`, the command exits with 1 whatever the check found.
+
+## 2027-01-08, second review, at 1bfa086
+Two bugs, both in which changes are chosen. No wrong verdict, panic or broken must-hold rule was found.
+The code is the same as in the review above, whose bug and questions are still open. Sheets have the
+same header as there.
+
+### What was tried
+That review checked that the lists are safe. This one asked whether they're good, and followed the advice.
+- 60,000 random rigs of 3 to 7 devices, against a separate search for a list that mends everything.
+- 18,000 of 2 to 25 devices, a third with crowded subnets down to /32. Each was run again with the changes
+  made, with its rows shuffled, and with its ladder devices locked. Every "After" line came true.
+- 10,000 with consoles and groups of like nodes, and 1,200 more of about 200 devices, to find slow shapes.
+  Also 10,000 devices that all pass (2 s), 1,000 runs, and a scan of a million addresses (5 s).
+- Lone CRs, UTF-16, ditto and inch marks, a repeated header, a column with no heading, a 30 MB cell, and
+  the line numbers in errors.
+- A full disk, closed output, no environment, a link to the program, a missing main.foreign, a file name
+  that isn't UTF-8, and 30 checks at once. README.md's sample report is exact.
+
+### Bugs
+**1. Every working truss node is readdressed up a ladder, where two changes on the floor mend everything.**
+
+    Console,2.1.0.245,24,Stage,no,no,
+    Hazer,2.0.0.246,16,Stage,no,no,
+    Backup,10.0.0.247,24,Stage,no,no,Console;Hazer
+    Rack,2.0.0.248,24,Stage,no,yes,Backup
+    Node 1,2.1.0.1,24,Stage,yes,no,Console
+    (and so on, to)
+    Node 40,2.1.0.40,24,Stage,yes,no,Console
+
+- Right answer: no ladder. Console's mask becomes 255.0.0.0, and Backup goes to 2.0.0.247 with that
+  mask, which passes 43 of 43. The program prints just that if the nodes are marked as locked. SPEC.md
+  asks for "a short list of changes, favoring devices reachable without a ladder". README.md warns that
+  the list "may use a ladder" where a cleverer one wouldn't, but no owner would take 40 climbs for none.
+- What it did: it listed **42 changes, 40 of them up a ladder**, moving Console, Backup and every node
+  to 2.0.0.x. With 200 nodes it's 200 climbs. The list is safe, and works. With `--no-ladder` it moves
+  only Backup, and says of Backup and Console that no safe change was found.
+- Smaller cases: 107 of the 60,000 rigs got a ladder though all could be mended from the floor. Here
+  Node is changed, but Console at 10.101.50.1/8 and Backup with /8 pass 3 of 3.
+
+      Console,10.0.1.1,24,Stage,no,no,Backup;Node
+      Backup,10.0.1.2,16,Stage,no,no,Rack
+      Rack,10.0.1.4,24,Stage,no,yes,
+      Node,10.101.50.11,24,Stage,yes,no,
+
+**2. An address is changed for nothing, where the mask in the same line is enough (minor).**
+
+    Rack,10.0.0.1,8,Stage,no,yes,Console;Backup;Server
+    Console,10.101.1.2,24,Stage,no,no,Backup
+    Backup,10.0.1.3,24,Stage,no,no,Server
+    Server,10.101.1.4,16,Stage,no,no,
+
+- Right answer: the three unlocked devices get the mask 255.0.0.0, and keep their addresses. That sheet
+  passes 5 of 5. With as much mended for the same effort, NOTES.md asks for "changing a mask rather
+  than an address".
+- What it did: it changed those three masks, and also Backup's address, from 10.0.1.3 to 10.101.1.3.
+  Of the 60,000 rigs, 25 had such an address.
+
+### For the owner to decide
+Each was seen, and none plainly breaks a written rule. The worst come first.
+
+1. **Should "Give the runs that you'd join one name" be said while an unlisted device would clash?** Below,
+   10.0.0.1 and 10.0.0.5 answer on both runs. The report lists 10.0.0.5 on FOH as not on the sheets, but
+   its warning on the cable names only Node and Rack, as the rule says. Follow it, renaming FOH on the
+   sheet and in the scan, and the unlisted device drops out of the report. Once Node is moved, the check
+   exits with 0, though the cable would put a second device on Console's address.
+
+       Console,10.0.0.5,24,Stage,no,no,Rack
+       Node,10.0.0.1,24,Stage,no,no,
+       Rack,10.0.0.1,24,FOH,no,yes,
+
+2. **Should text under a blank heading stop the check?** If the header ends `needs,` and Console's row ends
+   `Rack,Node`, as when a second name is typed in the next cell, Node is ignored as another column.
+   With Node on another subnet, the check says 1 of 1 passing, and exits with 0.
+3. **Should a device be moved to meet one that didn't answer the scan?** Node, up a ladder, is miscopied as
+   `192.186.1.6`, and Console, which needs it, is `192.168.1.5`. The scan has 192.168.1.5 and .6. The report
+   shows the silent device and the unlisted address, yet sends Console to 192.186.1.5, and promises 1 of 1.
+4. **Should 169.254.x.x, or a mask of 0.0.0.0, be queried?** Panels show those when DHCP has failed or
+   nothing is set. A truss node at `169.254.7.9` draws its console and a working hazer into 169.254.7.x.
+   Devices at 10.0.0.1 and 192.168.1.2, each with the mask `0.0.0.0`, pass with exit code 0.
+5. **May a mend this plain be missed?** README.md allows it, and 73 of the 60,000 rigs were left with a
+   problem though all could be mended. Here both desks are sent to 10.0.0.x/24, and Gateway is left out of
+   reach, even on a second check. Console at 10.0.0.1/16 and Backup at 10.0.1.2/16 pass 3 of 3.
+
+       Console,192.168.0.1,24,Stage,no,no,Backup;Rack
+       Backup,192.168.0.2,24,Stage,no,no,Gateway
+       Gateway,10.0.1.3,24,Stage,no,yes,
+       Rack,10.0.0.4,24,Stage,no,yes,
+
+6. **Is it fast enough on a large rig with factory addresses?** A locked rack at 10.101.0.1/16 needs three
+   consoles at 2.1.0.1/8 to 2.1.0.3/8, and truss nodes that are all at 2.0.0.1/8 each need those four. About
+   1,000 nodes took 9 to 16 s, where README.md says "a few seconds". With other checks running beside it,
+   3,000 took 250 s, or 140 s with an address each, where it says "a minute or more".
