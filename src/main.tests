@@ -883,3 +883,57 @@ test "with --no-ladder, the report and the exit code are what the model gives" w
     expect held_back > 40
   })
 }
+
+test "three runs that all need each other get two cables" with scenarios {
+  rows = """
+    Console,10.0.0.1,24,FOH,no,no,Rack;Node
+    Rack,10.0.0.2,24,Stage,no,yes,Node
+    Node,10.0.0.3,24,Truss,yes,no,
+
+    """
+  stdout = """
+    Connections that fail
+      Console and Rack are on separate cable runs, FOH and Stage.
+      Console and Node are on separate cable runs, FOH and Truss.
+      Rack and Node are on separate cable runs, Stage and Truss.
+
+    Left to sort out
+      Console and Rack: they need a cable between FOH and Stage.
+      Console and Node: they need a cable between FOH and Truss.
+      Rack and Node: they'll be joined by the cabling above.
+
+    As written: 0 queries, 0 duplicates, 0 of 3 required connections passing.
+
+    """
+  expect_result(rows, CommandResult { exit_code: 1, stdout })
+}
+
+test "no cable is asked for between runs that are joined through two others" with scenarios {
+  rows = """
+    Console,10.0.0.1,24,FOH,no,no,Rack
+    Node,10.0.0.3,24,Truss,yes,no,Gateway
+    Rack,10.0.0.2,24,Stage,no,yes,Node
+    Gateway,10.0.0.4,24,Grid,yes,yes,Console
+    Hazer,2.0.0.5,8,Stage,no,no,Console
+
+    """
+  stdout = """
+    Connections that fail
+      Console and Rack are on separate cable runs, FOH and Stage.
+      Node and Gateway are on separate cable runs, Truss and Grid.
+      Rack and Node are on separate cable runs, Stage and Truss.
+      Gateway and Console are on separate cable runs, Grid and FOH.
+      Hazer and Console are on separate cable runs, Stage and FOH.
+
+    Left to sort out
+      Console and Rack: they need a cable between FOH and Stage.
+      Node and Gateway: they need a cable between Truss and Grid.
+      Rack and Node: they need a cable between Stage and Truss.
+      Gateway and Console: they'll be joined by the cabling above.
+      Hazer and Console: they'll be joined by the cabling above, but wouldn't pass with that alone. Give the runs that you'd join one name, and check again.
+
+    As written: 0 queries, 0 duplicates, 0 of 5 required connections passing.
+
+    """
+  expect_result(rows, CommandResult { exit_code: 1, stdout })
+}
