@@ -153,6 +153,30 @@ test "the cables that are asked for do no harm, and a cable that's all that's as
   }
 }
 
+fn run_count(rig: Rig) -> Int { Set.of(rig.devices.map(one => one.run)).size }
+
+// A cable that doesn't leave one network fewer has made a loop.
+test "a crew that lays the cables line by line makes no loop, and is never left short" {
+  var spared = 0
+  for seed in 0..2000 {
+    plan = search.suggest(random_rig_on_four_runs(seed))
+    var rig = plan.after()
+    for line in Report.of(plan).text().lines() {
+      (names, some(advice)) = line.trim().cut_text(": ") else continue
+      link = rig.links.first_where(one => names_of(rig, one) == names) else continue
+      if advice.starts_with("they need a cable") {
+        expect run_count(patched(rig, link)) == run_count(rig) - 1
+        rig = patched(rig, link)
+      } else if advice.starts_with("they'll be joined by the cabling above") {
+        expect rig.devices[link.first].run == rig.devices[link.second].run
+        spared += 1
+      }
+    }
+  }
+
+  expect spared > 100
+}
+
 test "other connections aren't blamed where there are none" {
   text = report_on(rig_of(["10.0.0.1/32", "2.0.0.2/32"], [(0, 1)])).text()
   expect text.contains("  d0 and d1: no safe change was found, though there may be one.\n")
