@@ -21,6 +21,7 @@
 13. Every address that answered is a reading of a device on its run, or is reported.
 14. With `--no-ladder`, I'm never told to change a device that takes a ladder.
 15. `--no-ladder` changes nothing that the report says of the rig as written, nor the exit code.
+16. Laying one cable for each line that asks for one never makes a loop.
 
 ## Other rules
 - A padded address may mean its decimal number or inet_aton's octal one. Its connections pass if they work under both. One that's the same in both, such as `192.168.001.005`, is still queried, and is judged by that one number. So is one that a scan has settled.
@@ -41,7 +42,7 @@
 - A change is suggested for a connection that a duplicate will still stop, even up a ladder. It counts as much as one that makes a connection pass now, and may be chosen over it.
 - `--no-ladder` starts from the usual changes, and leaves out those up a ladder. It then leaves out as few on the floor as it can, so that the ends of a required connection that may see each other now still do. As without the option, that includes ends with a duplicate address. The rest keep their form and order, and "Check first", "Left to sort out" and the "After" line go by them.
 - With `--no-ladder`, a duplicate or a connection for which no safe change was found ends with `it may take a ladder.` if one of its own devices takes a ladder and isn't locked.
-- No change moves a device to another run. The report asks for a cable instead.
+- No change moves a device to another run. The report asks for a cable instead, unless those asked for on earlier lines already join the two runs, directly or through others. The line then has `they'll be joined by the cabling above` in place of `they need a cable between A and B`.
 - Each row stands alone, even if several are ports of one device.
 - An address that could be anything doesn't hold up the changes on its run. "Check first" lists such devices in sheet order, on each run where a device gets a new address. It doesn't look across a cable that the report asks for. A change of mask alone doesn't count, nor does an unknown mask, and the list changes neither the totals nor the exit code.
 - A suggested address is on no sheet and in no scan, on any run, and doesn't end in 0 or 255. It keeps the device's last number if that's free and fits the subnet.

@@ -1,5 +1,5 @@
 // What would happen if the crew joined the runs that required connections have to cross.
-import ./rig { Duplicate, Rig }
+import ./rig { Duplicate, Link, Rig }
 import ./scans { Answer }
 
 // Two devices that may have the same address, and are kept apart only by their runs.
@@ -8,17 +8,47 @@ pub data Clash { address: u32, first: Size, second: Size }
 // The rig with all of the cables laid. Two that are each harmless may not be so together.
 pub data Cabled {
   rig: Rig,
+  cables: List<Link>,  // the connections that each need a cable of their own
   clashes: List<Clash>,
   unlisted_clashes: Map<Text, Answer>,  // the first on each joined run
 }
 
+// Whether two devices are on one run, or on runs that these cables join, directly or through
+// others.
+spec fn are_joined(rig: Rig, cables: [Link], a: Size, b: Size) -> Bool {
+  last = cables.last() else return rig.devices.get(a)?.run == rig.devices.get(b)?.run
+  earlier = cables[..cables.size - 1]
+  are_joined(rig, earlier, a, b)
+    or (are_joined(rig, earlier, a, last.first) and are_joined(rig, earlier, last.second, b))
+    or (are_joined(rig, earlier, a, last.second) and are_joined(rig, earlier, last.first, b))
+}
+
+spec fn has_no_loop(rig: Rig, cables: [Link]) -> Bool {
+  last = cables.last() else return true
+  earlier = cables[..cables.size - 1]
+  has_no_loop(rig, earlier) and not are_joined(rig, earlier, last.first, last.second)
+}
+
 // Each unlisted answer counts as a device on its run.
 pub fn Cabled.of(rig: Rig, unlisted: [Answer]) -> Cabled {
-  var devices = copy rig.devices
-  for link in rig.links {
+  claim has_no_loop(rig, result.cables)
+  claim every link in rig.links { are_joined(rig, result.cables, link.first, link.second) }
+
+  var devices = copy rig.devices, cables = List<Link>()
+  for done, link in rig.links {
+    invariant devices.size == rig.devices.size and has_no_loop(rig, cables)
+    invariant every a, one in devices {
+      every b, other in devices { (one.run == other.run) == are_joined(rig, cables, a, b) }
+    }
+
+    invariant every laid in rig.links[..done] {
+      devices[laid.first].run == devices[laid.second].run
+    }
+
     kept = devices[link.first].run
     lost = devices[link.second].run
     if kept == lost { continue }
+    cables.push(link)
     for edit device in devices {
       if device.run == lost { device.run = kept }
     }
@@ -26,7 +56,12 @@ pub fn Cabled.of(rig: Rig, unlisted: [Answer]) -> Cabled {
 
   joined = Rig { devices, links: rig.links }
   clashes = joined.duplicates().filter_map(duplicate => clash_across_runs(rig, duplicate))
-  Cabled { rig: joined, clashes, unlisted_clashes: first_unlisted_clashes(rig, joined, unlisted) }
+  Cabled {
+    rig: joined,
+    cables,
+    clashes,
+    unlisted_clashes: first_unlisted_clashes(rig, joined, unlisted),
+  }
 }
 
 fn clash_across_runs(apart: Rig, duplicate: Duplicate) -> Clash? {

@@ -458,8 +458,14 @@ fn cable_advice(rig: Rig, cabled: Cabled, link: Link) -> Text {
     return "don't join {runs} yet, since {reason}. Put it on a sheet, and check again"
   }
 
-  if cabled.rig.verdict(link) is :passes { return "they need a cable between {runs}" }
-  "they need a cable between {runs}, but wouldn't pass with that alone. {next_step}"
+  cabling: Text = if cabled.cables.has(link) {
+    "they need a cable between {runs}"
+  } else {
+    "they'll be joined by the cabling above"
+  }
+
+  if cabled.rig.verdict(link) is :passes { return cabling }
+  "{cabling}, but wouldn't pass with that alone. {next_step}"
 }
 
 fn with_run(device: Device) -> Text { "{device.name} on {device.run}" }

@@ -148,6 +148,7 @@ test "the cables that are asked for do no harm, and a cable that's all that's as
     for link in before.links {
       runs = "{before.devices[link.first].run} and {before.devices[link.second].run}"
       is_promised = text.contains("{names_of(before, link)}: they need a cable between {runs}.\n")
+        or text.contains("{names_of(before, link)}: they'll be joined by the cabling above.\n")
       if is_promised or before.verdict(link) is :passes { expect after.verdict(link) == :passes }
     }
   }
