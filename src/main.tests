@@ -136,9 +136,11 @@ test "the report and the exit code are what the model gives" with scenarios {
 }
 
 // Runs the command on rig.csv, which has these rows.
-fn expect_result(rows: Str, expected: CommandResult) {
+fn expect_result(rows: Str, expected: CommandResult) { expect_from_sheet(header + rows, expected) }
+
+fn expect_from_sheet(sheet: Str, expected: CommandResult) {
   scenarios.run(main, autostart: false, () => {
-    write_file("rig.csv", header + rows)
+    write_file("rig.csv", sheet)
     expect run_command("rig.csv") == expected
   })
 }
@@ -936,4 +938,31 @@ test "no cable is asked for between runs that are joined through two others" wit
 
     """
   expect_result(rows, CommandResult { exit_code: 1, stdout })
+}
+
+test "a needed name under a blank heading isn't lost" with scenarios {
+  sheet = """
+    name,address,mask,run,ladder,locked,needs,
+    Console,10.0.0.5,24,Stage,no,no,Rack,Node
+    Node,2.0.0.1,24,Stage,no,no,,
+    Rack,10.0.0.1,24,Stage,no,yes,,
+
+    """
+  stderr = "loadin: rig.csv, line 2: column 8 has text in it, but no heading\n"
+  expect_from_sheet(sheet, CommandResult { exit_code: 2, stderr })
+}
+
+test "blank cells under blank headings are ignored, and so are notes" with scenarios {
+  sheet = "name,address,mask,run,ladder,locked,needs,notes,, \n"
+    + "Console,10.0.0.5,24,Stage,no,no,Rack,Node, ,\n"
+    + "Node,2.0.0.1,24,Stage,no,no,,spare,, \n"
+    + "Rack,10.0.0.1,24,Stage,no,yes,,,,\n"
+  stdout = """
+    Connections that pass
+      Console and Rack
+
+    As written: 0 queries, 0 duplicates, 1 of 1 required connection passing.
+
+    """
+  expect_from_sheet(sheet, CommandResult { stdout })
 }
