@@ -27,6 +27,13 @@ pub fn load(sheets: [TextFile]) -> Rig {
     if succeeds and csv.rows(sheet.text, ',') returns table { holds_all_of(result, table) }
   }
 
+  // Text under a blank heading is never passed over.
+  claim every sheet in sheets {
+    if succeeds and csv.rows(sheet.text, ',') returns table {
+      has_headings_up_to(table, table.size)
+    }
+  }
+
   claim if succeeds { has_one_spelling_per_run(result.devices) }
 
   // No device is on a run that's marked as unknown, so no connection can pass on one.

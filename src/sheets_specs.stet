@@ -19,6 +19,19 @@ spec fn is_empty_row(cells: [Text]) -> Bool {
   every cell in cells { unicode.trim(cell).is_empty() }
 }
 
+// Each cell that isn't blank has a heading that isn't, in the rows between the header and `end`.
+spec fn has_headings_up_to(table: [List<Text>], end: Int) -> Bool {
+  every at, cells in table {
+    if 0 < at < end { has_headings(table[0].map(key_of), cells) }
+  }
+}
+
+spec fn has_headings(headings: [Text], cells: [Text]) -> Bool {
+  every at, cell in cells {
+    key_of(cell).is_empty() or (at < headings.size and not headings[at].is_empty())
+  }
+}
+
 // The device is as these cells have it, apart from the spelling of its run.
 spec fn is_device_in(headings: [Text], cells: [Text], device: Device) -> Bool {
   device.name == cell_under(headings, cells, "name")
