@@ -22,6 +22,7 @@
 14. With `--no-ladder`, I'm never told to change a device that takes a ladder.
 15. `--no-ladder` changes nothing that the report says of the rig as written, nor the exit code.
 16. Laying one cable for each line that asks for one never makes a loop.
+17. Text under a blank heading is never passed over.
 
 ## Other rules
 - A padded address may mean its decimal number or inet_aton's octal one. Its connections pass if they work under both. One that's the same in both, such as `192.168.001.005`, is still queried, and is judged by that one number. So is one that a scan has settled.

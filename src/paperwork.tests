@@ -72,6 +72,7 @@ fn cell_of(edit rng: Rng, items: [Item], item: Item, column: Str) -> Text {
       .map(name => name + pick(edit rng, [";", "; ", ";;", " ;\n"]))
       .join("")
       .trim_suffix(";")
+    "" => pick(edit rng, ["", "\u{200b}", "\n"])
     else => pick(edit rng, ["", "yes", "no", "not in use", "rented,\nto go back"])
   }
 }

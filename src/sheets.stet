@@ -45,7 +45,9 @@ pub fn load(sheets: [TextFile]) -> Rig {
   for done, sheet in sheets {
     invariant has_known_runs(rows)
     invariant every earlier in 0..done {
-      if csv.rows(sheets[earlier].text, ',') returns table { has_rows_of(table, rows, table.size) }
+      if csv.rows(sheets[earlier].text, ',') returns table {
+        has_rows_of(table, rows, table.size) and has_headings_up_to(table, table.size)
+      }
     }
 
     rows.append(read_rows(sheet) catch csv.ParseError(e) {
@@ -72,7 +74,7 @@ type BadLine { problem: Text }
 // csv.named_reader would refuse a repeated heading even on columns that are ignored.
 fn read_rows(sheet: TextFile) -> List<Row> {
   claim if succeeds and csv.rows(sheet.text, ',') returns table {
-    has_rows_of(table, result, table.size)
+    has_rows_of(table, result, table.size) and has_headings_up_to(table, table.size)
   }
 
   claim if succeeds { has_known_runs(result) }
@@ -88,7 +90,7 @@ fn read_lines(sheet: TextFile, edit reader: csv.Reader) -> List<Row> {
     and reader.separator_byte() == ','
     and not reader.is_exact()
   claim if succeeds and csv.rows(sheet.text, ',') returns table {
-    has_rows_of(table, result, table.size)
+    has_rows_of(table, result, table.size) and has_headings_up_to(table, table.size)
   }
 
   claim if succeeds { has_known_runs(result) }
@@ -101,6 +103,7 @@ fn read_lines(sheet: TextFile, edit reader: csv.Reader) -> List<Row> {
     invariant 1 <= done <= whole.size and csv.table_of(reader.remaining(), ',') == whole[done..]
     invariant if csv.rows(sheet.text, ',') returns table { headings == table[0].map(key_of) }
     invariant if csv.rows(sheet.text, ',') returns table { has_rows_of(table, rows, done) }
+    invariant if csv.rows(sheet.text, ',') returns table { has_headings_up_to(table, done) }
 
     prove if csv.rows(sheet.text, ',') returns table {
       done < table.size and table[done] == reader.row
@@ -112,6 +115,7 @@ fn read_lines(sheet: TextFile, edit reader: csv.Reader) -> List<Row> {
     }
 
     refuse_hidden_rows(reader.row)
+    refuse_text_with_no_heading(headings, reader.row)
 
     // A spreadsheet saves an empty row as a line of commas.
     if reader.row.all(cell => unicode.trim(cell).is_empty()) { continue }
@@ -152,6 +156,17 @@ fn holds_a_row(cell: Str) -> Bool {
   if not cell.has('\n') { return false }
   parts = cell.split_in(ascii_set(",\n"))
   parts.size >= columns.size and parts.any(part => answer_in(part) is not none)
+}
+
+// It could be a needed name that was typed in the next cell.
+fn refuse_text_with_no_heading(headings: [Text], cells: [Text]) {
+  claim if succeeds { has_headings(headings, cells) }
+
+  for at, cell in cells {
+    if headings[at].is_empty() and not key_of(cell).is_empty() {
+      fail BadLine { problem: "column {at + 1} has text in it, but no heading" }
+    }
+  }
 }
 
 type Line { headings: [Text], cells: [Text] }

@@ -138,12 +138,29 @@ test "other columns never change the rig, wherever they are" {
   var names = copy columns, row: List<Text> = ["Desk", "10.0.0.1", "8", "stage", "no", "no", ""]
   for _ in 0..2 {
     at = each(0..=names.size)
-    names.insert(at, each("", "Port", " port", "locked by"))
-    row.insert(at, "yes")
+    name = each("", "Port", " port", "locked by")
+    names.insert(at, name)
+    row.insert(at, if name.is_empty() { " " } else { "yes" })
   }
 
   expect load_text("{names.join(",")}\n{row.join(",")}\n")
     == Rig { devices: [device("10.0.0.1/8", "Desk")], links: [] }
+}
+
+test "text under a blank heading is refused, in any column, and in a row that's otherwise empty" {
+  var names = copy columns, row: List<Text> = ["Desk", "10.0.0.1", "8", "stage", "no", "no", ""]
+  if each(false, true) { row = row.map(_ => copy "") }
+  at = each(0..=names.size)
+  names.insert(at, with_unseen_edges(""))
+  row.insert(at, each("yes", " Node", "-", "\u{200b}舞"))
+  expect mistake_in("{names.join(",")}\n,,,,,,,\n{row.join(",")}\n")
+    == "tour.csv, line 3: column {at + 1} has text in it, but no heading"
+}
+
+test "a cell that looks blank needs no heading" {
+  blank = "\"{lookalike("", "")}\""
+  text = header.replace("\n", ",{blank}\n") + "Desk,10.0.0.1,8,stage,no,no,,{blank}\n"
+  expect load_text(text).devices == [device("10.0.0.1/8", "Desk")]
 }
 
 // The run is on the first or the second row, of the first or the second sheet.
