@@ -966,3 +966,28 @@ test "blank cells under blank headings are ignored, and so are notes" with scena
     """
   expect_from_sheet(sheet, CommandResult { stdout })
 }
+
+test "of two clashes, the warning names the unlisted device's" with scenarios {
+  rows = """
+    Console,10.0.0.5,24,Stage,no,no,Rack
+    Node,10.0.0.1,24,Stage,no,no,
+    Rack,10.0.0.1,24,FOH,no,yes,
+
+    """
+  scans = ["run: Stage\n10.0.0.1\n10.0.0.5\nrun: FOH\n10.0.0.1\n10.0.0.5\n"]
+  stdout = """
+    Not on the sheets: these addresses answered the scan
+      10.0.0.5 on FOH
+
+    Connections that fail
+      Console and Rack are on separate cable runs, Stage and FOH.
+
+    Left to sort out
+      Console and Rack: don't join Stage and FOH yet, since an unlisted device on FOH could clash at 10.0.0.5. Put it on a sheet, and check again.
+
+    Scan: 0 settled, 1 not on the sheets, 0 silent.
+    As written: 0 queries, 0 duplicates, 0 of 1 required connection passing.
+
+    """
+  expect_scanned(rows, scans, CommandResult { exit_code: 1, stdout })
+}
