@@ -235,6 +235,33 @@ test "a cable is refused for the first unlisted address that would clash, if no 
   expect refused > 400
 }
 
+// The rig and these answers, once the runs in this network have one name.
+fn with_one_name(rig: Rig, heard: [Answer], network: Str) -> Rig {
+  runs = networks_of(rig).filter((_, joined) => joined == network)
+  devices =
+    rig.devices.map(one => if runs.has(one.run) { Device { ..one, run: network } } else { one })
+  answers = heard.map(one => if runs.has(one.run) { Answer { ..one, run: network } } else { one })
+  Rig { ..rig, devices, scan: Scan { runs: [network], answers: Set.of(answers).keys() } }
+}
+
+test "making the changes and giving runs one name, as advised, hides no unlisted device" {
+  var followed = 0
+  for seed in 0..2000 {
+    plan = search.suggest(with_random_scan(random_rig_on_four_runs(seed), seed))
+    rig = plan.after()
+    unlisted = plan.rig.unlisted()
+    for line in Report.of(plan).text().lines().filter(line => line.contains("one name")) {
+      link = rig.links.first_where(one => line.starts_with("  {names_of(rig, one)}: "))
+        else panic("the line is about a connection")
+      network: Text = networks_of(rig).get(rig.devices[link.first].run) else panic("a known run")
+      expect with_one_name(rig, unlisted, network).unlisted().size == unlisted.size
+      followed += 1
+    }
+  }
+
+  expect followed > 400
+}
+
 test "an address that a change gives up isn't taken for an unlisted device's" {
   devices = ["2.0.0.5/8", "10.0.0.1/8 locked", "10.0.0.2/8 @pit", "2.0.0.5/8 @pit"]
   rig = rig_of(devices, [(0, 1), (1, 2)])
