@@ -36,7 +36,7 @@
 - Masks are queried as addresses are. One that's shortened, has two readings or has a gap in its ones is unknown. A length from 0 to 32 with a leading zero is queried, with or without `/`. It's unknown if octal reads it as another number (`024`), and is otherwise used as its decimal length (`/08`, `07`). A lone `0` isn't padded.
 - A device whose address or mask is in doubt isn't changed. If either could be anything, its peers on the same run may only have their masks widened.
 - A subnet's first and last addresses can't be a device's, except in a /31. Nor can 0.x.x.x, 127.x.x.x, or 224.0.0.0 and above. Such an address shows up only through its required connections.
-- The same address on two separate runs isn't a duplicate. If the cables that connections need would join those runs, the report warns against each cable of that network, and names one such clash. That's one between two listed devices if there's any, and otherwise the first address under "Not on the sheets" that would clash there, with a listed device or another unlisted one. It also says if a cable alone wouldn't make its connection pass.
+- The same address on two separate runs isn't a duplicate. If the cables that connections need would join those runs, the report warns against each cable of that network, and names one such clash. That's the first address under "Not on the sheets" that would clash there, with a listed device or another unlisted one. Only if there's none is it a clash between two listed devices. It also says if a cable alone wouldn't make its connection pass.
 - A connection doesn't pass if either end has a duplicate address.
 - Only required connections are listed as one-way pairs.
 - Mending more problems comes first, then less effort, and then changing a mask rather than an address. One change up a ladder is as much effort as five on the floor.

@@ -446,16 +446,18 @@ fn describe_leftovers(plan: Plan, verdicts: [Verdict]) -> List<Text> {
 
 fn cable_advice(rig: Rig, cabled: Cabled, link: Link) -> Text {
   runs = "{rig.devices[link.first].run} and {rig.devices[link.second].run}"
+
+  // This comes first, since giving the runs one name would drop that device from the report.
+  if cabled.unlisted_clash_near(link.first) is some(answer) {
+    reason = "an unlisted device on {answer.run} could clash at {dotted(answer.address)}"
+    return "don't join {runs} yet, since {reason}. Put it on a sheet, and check again"
+  }
+
   next_step = "Give the runs that you'd join one name, and check again"
   if cabled.clash_near(link.first) is some(clash) {
     pair = "{with_run(rig.devices[clash.first])} and {with_run(rig.devices[clash.second])}"
     reason = "{pair} could clash at {dotted(clash.address)}"
     return "don't join {runs} yet, since {reason}. {next_step}"
-  }
-
-  if cabled.unlisted_clash_near(link.first) is some(answer) {
-    reason = "an unlisted device on {answer.run} could clash at {dotted(answer.address)}"
-    return "don't join {runs} yet, since {reason}. Put it on a sheet, and check again"
   }
 
   cabling: Text = if cabled.cables.has(link) {

@@ -202,7 +202,7 @@ fn with_random_scan(rig: Rig, seed: Int) -> Rig {
   Rig { ..rig, scan: Scan { runs, answers: Set.of(answers).keys() } }
 }
 
-test "a cable is refused for the first unlisted address that would clash, if no listed pair would" {
+test "a cable is refused for the first unlisted address that would clash, whatever else would" {
   var refused = 0
   for seed in 0..2000 {
     plan = search.suggest(with_random_scan(random_rig_on_four_runs(seed), seed))
@@ -221,7 +221,7 @@ test "a cable is refused for the first unlisted address that would clash, if no 
       })
 
       var advice = cable_advice(rig, Cabled.of(rig, []), link)
-      if clashing.first() is some(first) and not advice.starts_with("don't join") {
+      if clashing.first() is some(first) {
         advice =
           "don't join {run} and {rig.devices[link.second].run} yet, since an unlisted device "
             + "on {first.run} could clash at {dotted(first.address)}. Put it on a sheet, and check again"
