@@ -991,3 +991,32 @@ test "of two clashes, the warning names the unlisted device's" with scenarios {
     """
   expect_scanned(rows, scans, CommandResult { exit_code: 1, stdout })
 }
+
+test "with no ladder, a device is sent to where its console stays" with scenarios {
+  rows = """
+    Rack,10.0.0.1,24,Stage,no,yes,
+    Console,2.0.0.2,8,Stage,no,no,Rack;Node;Hazer
+    Node,2.0.0.3,8,Stage,yes,no,
+    Hazer,192.168.1.4,24,Stage,no,no,
+
+    """
+  stdout = """
+    Connections that pass
+      Console and Node
+
+    Connections that fail
+      Console (2.0.0.2/8) and Rack (10.0.0.1/24) don't see each other.
+      Console (2.0.0.2/8) and Hazer (192.168.1.4/24) don't see each other.
+
+    Suggested changes: make all of them, since some work only together
+      Hazer (floor): change the address from 192.168.1.4 to 2.0.0.4, and the mask from 24 to 255.0.0.0.
+
+    Left to sort out
+      Console and Rack: it may take a ladder.
+
+    As written: 0 queries, 0 duplicates, 1 of 3 required connections passing.
+    After 1 change: 0 queries, 0 duplicates, 2 of 3 required connections passing.
+
+    """
+  expect_from_floor(rows, CommandResult { exit_code: 1, stdout })
+}
