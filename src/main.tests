@@ -863,7 +863,7 @@ test "--no-ladder is in the help, and takes no value" with scenarios {
 test "with --no-ladder, the report and the exit code are what the model gives" with scenarios {
   mix = each(Mix.all)
   is_scanned = each(false, true)
-  arguments = if is_scanned { "--scan scan.txt rig.csv" } else { "rig.csv" }
+  options = if is_scanned { "--scan scan.txt " } else { "" }
   scenarios.run(main, autostart: false, () => {
     var rng = random.new(4), held_back = 0
     for seed in 0..500 {
@@ -873,13 +873,17 @@ test "with --no-ladder, the report and the exit code are what the model gives" w
       lines = heard.runs.map(run => "run: {run}\n")
         + heard.replies.map(((run, address)) => "run: {run}\n{written_out(address)}\n")
       write_file("rig.csv", header + printouts.rows_of(written).join(""))
+      write_file("locked.csv", header + printouts.rows_of(written.with_ladders_locked()).join(""))
       write_file("scan.txt", lines.join(""))
 
-      usual = run_command(arguments)
-      result = run_command("--no-ladder {arguments}")
+      usual = run_command("{options}rig.csv")
+      when_locked = run_command("{options}locked.csv")
+      result = run_command("--no-ladder {options}rig.csv")
       expect result.stderr == "" and result.exit_code == usual.exit_code
       model = if is_scanned { settled(written, heard) } else { written }
-      held_back += printouts.expect_true_from_floor(model, usual.stdout, result.stdout)
+      printouts.expect_true_from_floor(model, usual.stdout, when_locked.stdout, result.stdout)
+      held_back += printouts.changes_in(usual.stdout)
+        .count(line => line.contains("(floor)") and not result.stdout.contains(line))
     }
 
     expect held_back > 40

@@ -140,6 +140,15 @@ pub fn Model.on_tour(self, edit rng: random.Rng) -> Model {
   toured
 }
 
+pub fn Model.with_ladders_locked(self) -> Model {
+  var locked = copy self
+  for edit unit in locked.units {
+    if unit.needs_ladder { unit.is_locked = true }
+  }
+
+  locked
+}
+
 pub fn Model.rig(self) -> Rig {
   devices = @units.map(unit => Device {
     name: "device",

@@ -90,7 +90,7 @@ pub fn expect_true_of(model: Model, report: Str) {
   expect under(report, "Duplicates").sorted() == duplicates(model).sorted()
   expect_connections(model, report)
 
-  changes = under(report, "Suggested changes")
+  changes = changes_in(report)
   after = typed_in(model, changes)
   worlds_after = after.worlds()
   for index, world in model.worlds() { model.expect_no_harm(world, worlds_after[index]) }
@@ -241,7 +241,7 @@ pub fn expect_true_of_scan(written: Model, pings: Pings, report: Str) {
   expect under(report, "Didn't answer the scan") == silent(written, pings)
 
   finds = under(report, "Queries").filter(line => line.contains("The scan found"))
-  after = typed_in(model, under(report, "Suggested changes"))
+  after = typed_in(model, changes_in(report))
   var count = 0
   for index, unit in model.units {
     if unit != written.units[index] {
@@ -262,19 +262,19 @@ pub fn expect_true_of_scan(written: Model, pings: Pings, report: Str) {
   expect report.contains("Scan: {totals}, {silent(written, pings).size} silent.\nAs written: ")
 }
 
-// The report with --no-ladder, held against the usual one. The model is already settled. Returns
-// how many changes on the floor had to be left out.
-pub fn expect_true_from_floor(model: Model, usual: Str, report: Str) -> Int {
+// The report with --no-ladder, held against the usual one, and against the usual one for the same
+// rig with all that takes a ladder locked. The model is already settled.
+pub fn expect_true_from_floor(model: Model, usual: Str, when_locked: Str, report: Str) {
   expect_true_of(model, report)
   expect as_written(report) == as_written(usual)
   expect not usual.contains("may take a ladder")
 
-  on_floor = under(usual, "Suggested changes").filter(line => line.contains("(floor)"))
-  changes = under(report, "Suggested changes")
-  expect changes == longest_harmless(model, on_floor)
-  expect_ladder_endings(typed_in(model, changes), report)
-  on_floor.size - changes.size
+  expect changes_in(report) == changes_in(when_locked)
+  after = typed_in(model, changes_in(report))
+  expect_ladder_endings(after, typed_in(model, changes_in(usual)), report)
 }
+
+pub fn changes_in(report: Str) -> List<Text> { under(report, "Suggested changes") }
 
 fn as_written(report: Str) -> List<Text> {
   advice = ["Check first", "Suggested changes", "Left to sort out"]
@@ -283,37 +283,14 @@ fn as_written(report: Str) -> List<Text> {
     .map(block => copy block.trim().cut_text("\nAfter ").0)
 }
 
-// Tries every selection of the changes, for the longest that stops no ends from seeing each other.
-fn longest_harmless(model: Model, changes: [Text]) -> List<Text> {
-  var selections: List<List<Text>> = [[]]
-  for line in changes {
-    selections = selections.flat_map(lines => [lines + [line], lines])
-  }
-
-  worlds = model.worlds()
-  for lines in selections.sorted_by(selection => -selection.size) {
-    var is_harmless = true
-    for index, after in typed_in(model, lines).worlds() {
-      for (a, b) in model.needs {
-        if model.is_two_way(worlds[index], a, b) and not model.is_two_way(after, a, b) {
-          is_harmless = false
-        }
-      }
-    }
-
-    if is_harmless { return lines }
-  }
-
-  panic("changing nothing is harmless")
-}
-
-fn expect_ladder_endings(after: Model, report: Str) {
+fn expect_ladder_endings(after: Model, with_ladder: Model, report: Str) {
   for line in under(report, "Left to sort out") {
     units = List
       .filled_by(after.units.size, index => index)
       .filter(index => line.contains(name_of(index)))
       .map(index => after.units[index])
     may_help = units.any(unit => unit.needs_ladder and not unit.is_locked)
+      or passing(with_ladder).any(((a, b)) => line.starts_with("{name_of(b)} and {name_of(a)}: "))
     if line.ends_with("though there may be one.") { expect not may_help }
     if line.ends_with(": it may take a ladder.") {
       expect may_help and units.all(unit => unit.actuals().size == 1 and unit.run == units[0].run)
