@@ -1,10 +1,5 @@
 # Notes
 
-## Open questions about the spec
-- **Is it right that `--no-ladder` leaves out some changes on the floor too?** The ticket keeps them all, but that can break rule 5. If a console and a truss node work together and were both to move to the house's subnet, moving just the console cuts the node off. So rule 5 wins, and the console's change is left out.
-- **Should the line that's then left say `it may take a ladder.`?** By the ticket's wording, it does only if one of its own devices takes a ladder. So the console and a rack on the floor get `no safe change was found, though there may be one.`
-- **Should `--no-ladder` look for other changes on the floor?** It only leaves changes out. So it can miss a mend from the floor where the full list used a ladder, and can keep a harmless change that mends nothing without one that was left out. If the console that everything needs has to stay put, that can be most of the list.
-
 ## Rules that must always hold
 1. A connection passes only when each end sees the other as local, on the same cable run, under every reading of their addresses that a scan hasn't ruled out.
 2. An address with two possible readings is always queried, even once a scan has settled it.
@@ -41,8 +36,8 @@
 - Only required connections are listed as one-way pairs.
 - Mending more problems comes first, then less effort, and then changing a mask rather than an address. One change up a ladder is as much effort as five on the floor.
 - A change is suggested for a connection that a duplicate will still stop, even up a ladder. It counts as much as one that makes a connection pass now, and may be chosen over it.
-- `--no-ladder` starts from the usual changes, and leaves out those up a ladder. It then leaves out as few on the floor as it can, so that the ends of a required connection that may see each other now still do. As without the option, that includes ends with a duplicate address. The rest keep their form and order, and "Check first", "Left to sort out" and the "After" line go by them.
-- With `--no-ladder`, a duplicate or a connection for which no safe change was found ends with `it may take a ladder.` if one of its own devices takes a ladder and isn't locked.
+- `--no-ladder` lists just the changes that you'd get without it if every device that takes a ladder were locked. "Check first", "Left to sort out" and the "After" line go by those changes, and by the real locks.
+- With `--no-ladder`, a duplicate or a connection for which no safe change was found ends with `it may take a ladder.` if one of its own devices takes a ladder and isn't locked. So does such a connection if the usual list would make it pass.
 - No change moves a device to another run. The report asks for a cable instead, unless those asked for on earlier lines already join the two runs, directly or through others. The line then has `they'll be joined by the cabling above` in place of `they need a cable between A and B`.
 - Each row stands alone, even if several are ports of one device.
 - An address that could be anything doesn't hold up the changes on its run. "Check first" lists such devices in sheet order, on each run where a device gets a new address. It doesn't look across a cable that the report asks for. A change of mask alone doesn't count, nor does an unknown mask, and the list changes neither the totals nor the exit code.

@@ -15,7 +15,7 @@ import ./sheets { TextFile }
 data Options {
   sheets: Files,
   scans: List<cli.File>,  // the addresses that answered, a line each, below "run: NAME"
-  no_ladder: Bool,        // leave out changes that take a ladder, or are unsafe without those
+  no_ladder: Bool,        // leave out changes that take a ladder, and look for others on the floor
 }
 
 type Files = List<cli.File> where it.size > 0
@@ -63,10 +63,9 @@ fn check_rig(rig: Rig, is_floor_only: Bool) -> u8 {
     any Report.of(plan) returned report { plan.rig == rig and io.printed() == report.text().bytes }
   }
 
-  claim before Report.of(plan) { plan.is_floor_only == is_floor_only }
+  claim before Report.of(plan) { plan.is_floor_only() == is_floor_only }
 
-  full = search.suggest(rig)
-  report = Report.of(if is_floor_only { full.without_ladder() } else { full })
+  report = Report.of(search.suggest(rig, is_floor_only))
   io.with_stdout(add => add(report.text())) catch e {
     return report_error(3, "the report is incomplete: {e.text()}")
   }

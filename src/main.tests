@@ -844,7 +844,7 @@ test "a console isn't moved away from a truss node that can't follow it" with sc
       Floor node (floor): change the mask from 255.255.255.0 to 255.255.0.0.
 
     Left to sort out
-      Console and Rack: no safe change was found, though there may be one.
+      Console and Rack: it may take a ladder.
 
     As written: 0 queries, 0 duplicates, 1 of 3 required connections passing.
     After 1 change: 0 queries, 0 duplicates, 2 of 3 required connections passing.

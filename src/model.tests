@@ -305,7 +305,7 @@ test "the changes do no harm, however the queries are answered" {
   for seed in 0..2000 {
     model = random_model(seed, 9, mix)
     plan = search.suggest(model.rig())
-    from_floor = plan.without_ladder()
+    from_floor = search.suggest(model.rig(), is_floor_only: true)
     for world in model.worlds() {
       model.expect_no_harm(world, with_changes(world, plan))
       model.expect_no_harm(world, with_changes(world, from_floor))

@@ -8,7 +8,8 @@ import ./subnets { Setting, see_each_other }
 pub type Plan {
   pub readonly rig: Rig,
   pub readonly changes: List<Setting?>,
-  pub readonly is_floor_only: Bool = false,  // the crew has no ladder
+  // If the crew has no ladder, this is the rig as the usual changes would have left it.
+  pub readonly with_ladder: Rig? = none,
 }
   claim @changes.size == @rig.devices.size
 
@@ -19,7 +20,7 @@ pub type Plan {
 
   // Without a ladder, nor is any that takes one.
   claim every index, device in @rig.devices {
-    if @is_floor_only and device.needs_ladder { @changes[index] is none }
+    if @with_ladder is not none and device.needs_ladder { @changes[index] is none }
   }
 
   // Nor is a device whose setting is in doubt.
@@ -64,7 +65,7 @@ pub type Plan {
 // Returns none unless the changes are safe.
 pub fn Plan.checked(rig: Rig, changes: [Setting?]) -> Plan? {
   claim if result is some(plan) {
-    plan.rig == rig and plan.changes == changes and not plan.is_floor_only
+    plan.rig == rig and plan.changes == changes and not plan.is_floor_only()
   }
 
   if changes.size != rig.devices.size { return none }
@@ -85,63 +86,22 @@ pub fn Plan.checked(rig: Rig, changes: [Setting?]) -> Plan? {
   Plan { rig, changes }
 }
 
-// Leaves out the changes that take a ladder, and those on the floor that aren't safe without them.
-pub fn Plan.without_ladder(self) -> Plan {
-  claim result.rig == @rig and result.is_floor_only
-  claim is_part_of(result.changes, @changes)
-
-  // Any of the changes that can safely be made from the floor are kept.
-  claim every kept: List<Setting?> {
-    if @is_safe_from_floor(kept) { is_part_of(kept, result.changes) }
+// The plan that takes this one's place if there's no ladder. Returns none unless its changes are
+// safe, and all on the floor.
+pub fn Plan.without_ladder(self, changes: [Setting?]) -> Plan? {
+  claim if result is some(plan) {
+    plan.rig == @rig and plan.changes == changes and plan.is_floor_only()
   }
 
-  var changes = List.filled_by(@changes.size, index => {
-    if @rig.devices[index].needs_ladder { none } else { @changes[index] }
-  })
-
-  // Only ends that were to change together can be parted. One that has to stay as it is may hold
-  // back its own peers in turn.
-  paired = @rig.links.filter(
-    link => @changes[link.first] is not none and @changes[link.second] is not none
-  )
-  while paired.first_where(link => is_cut_off(@rig, changes, link)) is some(cut) {
-    invariant is_part_of(changes, @changes)
-    invariant every index, device in @rig.devices {
-      if device.needs_ladder { changes[index] is none }
-    }
-
-    invariant every kept: List<Setting?> {
-      if @is_safe_from_floor(kept) { is_part_of(kept, changes) }
-    }
-
-    changes[cut.first] = none
-    changes[cut.second] = none
+  safe = try Plan.checked(@rig, changes)
+  for index, device in @rig.devices {
+    if device.needs_ladder and changes[index] is not none { return none }
   }
 
-  safe = Plan.checked(@rig, changes) else panic("no end of a connection is left behind")
-  Plan { ..safe, is_floor_only: true }
+  Plan { ..safe, with_ladder: @after() }
 }
 
-spec fn is_part_of(part: [Setting?], whole: [Setting?]) -> Bool {
-  part.size == whole.size
-    and every index, change in part { change is none or change == whole[index] }
-}
-
-spec fn Plan.is_safe_from_floor(self, kept: [Setting?]) -> Bool {
-  is_part_of(kept, @changes)
-    and every index, device in @rig.devices { not device.needs_ladder or kept[index] is none }
-    and every link in @rig.links {
-      first = @rig.devices[link.first]
-      second = @rig.devices[link.second]
-      first.run != second.run
-        or still_works(first.settings(), second.settings(), kept[link.first], kept[link.second])
-    }
-}
-
-// Whether just one end of a connection is changed, and that could stop it from working.
-fn is_cut_off(rig: Rig, changes: [Setting?], link: Link) -> Bool {
-  (changes[link.first] is none) != (changes[link.second] is none) and may_break(rig, changes, link)
-}
+pub fn Plan.is_floor_only(self) -> Bool { @with_ladder is not none }
 
 fn may_break(rig: Rig, changes: [Setting?], link: Link) -> Bool {
   first = rig.devices[link.first]

@@ -49,35 +49,21 @@ test "nor can one that answered a scan, on any run" {
   expect Plan.checked(rig, [setting_of(each("10.0.0.9/8", "10.0.0.1/16")), none]) is not none
 }
 
-// The devices that a safe plan still changes once there's no ladder.
-fn changed_from_floor(devices: [Str], links: [(Size, Size)], changes: [Str]) -> List<Size> {
-  full =
-    Plan.checked(rig_of(devices, links), changes.map(text => setting_of(text))) else panic("safe")
-  var kept = List<Size>()
-  for index, change in full.without_ladder().changes {
-    if change is none { continue }
-    expect change == full.changes[index]
-    kept.push(index)
-  }
-
-  kept
+fn is_safe_from_floor(devices: [Str], links: [(Size, Size)], changes: [Str]) -> Bool {
+  usual = Plan.checked(rig_of(devices, links), devices.map(_ => none)) else panic("safe")
+  usual.without_ladder(changes.map(text => setting_of(text))) is not none
 }
 
-test "with no ladder, a change on the floor is kept if it's safe alone" {
-  working = ["10.0.0.1/24", "10.0.0.2/24 ladder"]
-  expect changed_from_floor(working, [(0, 1)], ["10.0.0.3/16", "10.0.0.2/16"]) == [0]
+test "with no ladder, only a device on the floor can be changed" {
+  pair = ["10.0.0.1/24", "10.0.0.2/24 ladder"]
+  expect is_safe_from_floor(pair, [(0, 1)], ["10.0.0.3/16", ""])
+  expect not is_safe_from_floor(pair, [(0, 1)], [each("10.0.0.3/16", ""), "10.0.0.2/16"])
+}
+
+test "and not if that would cut off a device up a ladder" {
+  pair = ["2.0.0.1/8", "2.0.0.2/8 ladder"]
+  expect not is_safe_from_floor(pair, [each((0, 1), (1, 0))], ["10.0.0.1/8", ""])
 
   failing = ["2.0.0.1/8", each("3.0.0.2/8 ladder", "2.0.0.2/8 ladder @pit")]
-  expect changed_from_floor(failing, [(0, 1)], ["10.0.0.1/8", "10.0.0.2/8"]) == [0]
-}
-
-test "it's left out if it would cut off a device up a ladder" {
-  pair = ["2.0.0.1/8", "2.0.0.2/8 ladder"]
-  expect changed_from_floor(pair, [each((0, 1), (1, 0))], ["10.0.0.1/8", "10.0.0.2/8"]).is_empty()
-}
-
-test "so is each that would then be cut off, but not a pair that can still move together" {
-  devices = ["2.0.0.1/8", "2.0.0.2/8", "2.0.0.3/8", "2.0.0.4/8 ladder", "2.0.0.5/8", "2.0.0.6/8"]
-  changes = ["10.0.0.1/8", "10.0.0.2/8", "10.0.0.3/8", "10.0.0.4/8", "10.0.0.5/8", "10.0.0.6/8"]
-  expect changed_from_floor(devices, [(0, 1), (2, 1), (2, 3), (4, 5)], changes) == [4, 5]
+  expect is_safe_from_floor(failing, [(0, 1)], ["10.0.0.1/8", ""])
 }

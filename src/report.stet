@@ -56,7 +56,7 @@ spec fn are_changes_in(plan: Plan, lines: [Text]) -> Bool {
 spec fn is_allowed_change(plan: Plan, line: Text) -> Bool {
   any index, device in plan.rig.devices {
     not device.is_locked
-      and not (plan.is_floor_only and device.needs_ladder)
+      and not (plan.is_floor_only() and device.needs_ladder)
       and plan.changes[index] is some(setting)
       and line == describe_change(device, setting)
   }
@@ -422,7 +422,8 @@ fn describe_leftovers(plan: Plan, verdicts: [Verdict]) -> List<Text> {
   after = plan.after()
   var lines = List<Text>()
   for duplicate in after.duplicates() {
-    remedy = remedy_for(duplicate.holders.map(index => after.devices[index]), plan.is_floor_only)
+    holders = duplicate.holders.map(index => after.devices[index])
+    remedy = remedy_for(holders, plan.is_floor_only() and holders.any(is_worth_a_climb))
     lines.push("{describe_duplicate(after, duplicate)}: {remedy}.")
   }
 
@@ -435,7 +436,7 @@ fn describe_leftovers(plan: Plan, verdicts: [Verdict]) -> List<Text> {
       :separate_runs => cable_advice(after, cabled, link)
       :duplicate => "sort out the duplicate address"
       :unsure => answer_the_query
-      :one_way | :neither_way => remedy_for([first, second], plan.is_floor_only)
+      :one_way | :neither_way => remedy_for([first, second], may_take_a_ladder(plan, link))
     }
 
     lines.push("{names_of(after, link)}: {remedy}.")
@@ -474,12 +475,19 @@ fn with_run(device: Device) -> Text { "{device.name} on {device.run}" }
 
 const answer_the_query = "answer the query, and check again"
 
-fn remedy_for(devices: [Device], is_floor_only: Bool) -> Text {
+fn is_worth_a_climb(device: Device) -> Bool { device.needs_ladder and not device.is_locked }
+
+// Whether a connection may have been left as it is for want of a ladder.
+fn may_take_a_ladder(plan: Plan, link: Link) -> Bool {
+  usual = plan.with_ladder else return false
+  is_worth_a_climb(plan.rig.devices[link.first])
+    or is_worth_a_climb(plan.rig.devices[link.second])
+    or usual.verdict(link) is :passes
+}
+
+fn remedy_for(devices: [Device], may_need_ladder: Bool) -> Text {
   if devices.any(device => device.setting() is none) { return answer_the_query }
   if devices.all(device => device.is_locked) { return "each is locked, so ask the house" }
-  if is_floor_only and devices.any(device => device.needs_ladder and not device.is_locked) {
-    return "it may take a ladder"
-  }
-
+  if may_need_ladder { return "it may take a ladder" }
   "no safe change was found, though there may be one"
 }

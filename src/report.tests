@@ -3,7 +3,9 @@ import ./fixtures { device, rig_of, scan_of }
 import ./scans { Scan }
 import ./search
 
-fn report_on(rig: Rig) -> Report { Report.of(search.suggest(rig)) }
+fn report_on(rig: Rig, is_floor_only: Bool = false) -> Report {
+  Report.of(search.suggest(rig, is_floor_only))
+}
 
 table Doubt    | device: Str            | query: Str {
   two_readings | "010.0.0.1/8"          | `the address "010.0.0.1" could be 10.0.0.1 or, as inet_aton reads it, 8.0.0.1. inet_pton refuses it.`
@@ -274,12 +276,24 @@ test "an unlisted address needs attention, though nothing else is wrong" {
   expect not report_on(Rig { ..rig, scan: scan_of(rig, ["10.0.0.1", "10.0.0.2"]) }).is_clear
 }
 
-test "a ladder is offered only with --no-ladder, and only for a device that isn't locked" {
+test "a ladder is offered only with --no-ladder, for a device that isn't locked" {
   no_change = "  d0 and d1: no safe change was found, though there may be one.\n"
-  high = search.suggest(rig_of(["10.0.0.1/32 locked", "2.0.0.2/8 ladder"], [(0, 1)]))
-  expect Report.of(high).text().contains(no_change)
-  expect Report.of(high.without_ladder()).text().contains("  d0 and d1: it may take a ladder.\n")
+  high = rig_of(["10.0.0.1/32 locked", "2.0.0.2/8 ladder"], [(0, 1)])
+  expect report_on(high).text().contains(no_change)
+  expect report_on(high, is_floor_only: true)
+    .text()
+    .contains("  d0 and d1: it may take a ladder.\n")
 
-  locked = search.suggest(rig_of(["10.0.0.1/32 locked ladder", "2.0.0.2/8"], [(0, 1)]))
-  expect Report.of(locked.without_ladder()).text().contains(no_change)
+  locked = rig_of(["10.0.0.1/32 locked ladder", "2.0.0.2/8"], [(0, 1)])
+  expect report_on(locked, is_floor_only: true).text().contains(no_change)
+}
+
+test "or where the usual list makes the connection pass, which a duplicate would stop" {
+  devices = ["10.0.0.1/8 locked", "2.0.0.2/8", "2.0.0.3/8 ladder", "10.0.0.1/8 locked"]
+  expect report_on(rig_of(devices[..3], [(0, 1), (1, 2)]), is_floor_only: true)
+    .text()
+    .contains("  d0 and d1: it may take a ladder.\n")
+  expect report_on(rig_of(devices, [(0, 1), (1, 2)]), is_floor_only: true)
+    .text()
+    .contains("  d0 and d1: no safe change was found, though there may be one.\n")
 }

@@ -1,5 +1,6 @@
 // Looks for a short list of changes. Finding the very shortest is as hard as a vertex cover, so
 // this keeps making the best move that it can see, until no move helps.
+import ./devices { Device }
 import ./drafts { Draft, Score }
 import ./fitting { fit_to, renumber, widen_to }
 import ./plans { Plan }
@@ -23,13 +24,24 @@ data Price { rank: Int, effort: F64, typing: F64 }
 
 type Offer { move: Move, price: Price }
 
-pub fn suggest(rig: Rig) -> Plan {
-  claim result.rig == rig and not result.is_floor_only
+pub fn suggest(rig: Rig, is_floor_only: Bool = false) -> Plan {
+  claim result.rig == rig and result.is_floor_only() == is_floor_only
 
+  usual = Plan.checked(rig, search(rig).changes) else panic("the search keeps only safe trials")
+  if not is_floor_only { return usual }
+  usual.without_ladder(search(with_ladders_locked(rig)).changes)
+    else panic("the search keeps only safe trials, and moves nothing that's locked")
+}
+
+fn with_ladders_locked(rig: Rig) -> Rig {
+  devices = rig.devices.map(one => Device { ..one, is_locked: one.is_locked or one.needs_ladder })
+  Rig { ..rig, devices }
+}
+
+fn search(rig: Rig) -> Draft {
   cheap = search_by(rig, :cheapest_first)
   big = search_by(rig, :biggest_first)
-  best = if big.score < cheap.score { big } else { cheap }
-  Plan.checked(rig, best.changes) else panic("the search keeps only safe trials")
+  if big.score < cheap.score { big } else { cheap }
 }
 
 fn search_by(rig: Rig, strategy: Strategy) -> Draft {

@@ -24,5 +24,8 @@ code=0
 "$PROGRAM" --no-ladder rig.csv > report || code=$?
 test "$code" = 1
 grep -q '^After 500 changes: 0 queries, 0 duplicates, 2,974 of 2,999 ' report
-grep '^  b.*: change the' usual > expected
+test "$(grep -c '^  a.* and rack: it may take a ladder\.$' report)" = 25
+
+sed 's/,yes,no,/,yes,yes,/' rig.csv > locked.csv
+"$PROGRAM" locked.csv | grep '^  b.*: change the' > expected
 grep ': change the' report | cmp - expected
