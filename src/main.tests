@@ -1024,3 +1024,58 @@ test "with no ladder, a device is sent to where its console stays" with scenario
     """
   expect_from_floor(rows, CommandResult { exit_code: 1, stdout })
 }
+
+// The report begins with the forty connections that pass, and goes on with `rest`.
+fn expect_with_forty_nodes(more_rows: Str, rest: Str) {
+  floor = """
+    Console,2.1.0.245,24,Stage,no,no,
+    Hazer,2.0.0.246,16,Stage,no,no,
+    Backup,10.0.0.247,24,Stage,no,no,Console;Hazer
+    Rack,2.0.0.248,24,Stage,no,yes,Backup
+
+    """
+  nodes = List.filled_by(40, at => "Node {at + 1},2.1.0.{at + 1},24,Stage,yes,no,Console\n")
+  passing = List.filled_by(40, at => "  Node {at + 1} and Console\n")
+  stdout = "Connections that pass\n{passing.join("")}\n{rest}"
+  expect_result(floor + nodes.join("") + more_rows, CommandResult { exit_code: 1, stdout })
+}
+
+test "forty working nodes are left alone where two changes on the floor will do" with scenarios {
+  rest = """
+    Connections that fail
+      Backup (10.0.0.247/24) and Console (2.1.0.245/24) don't see each other.
+      Backup (10.0.0.247/24) and Hazer (2.0.0.246/16) don't see each other.
+      Rack (2.0.0.248/24) and Backup (10.0.0.247/24) don't see each other.
+
+    Suggested changes: make all of them, since some work only together
+      Console (floor): change the mask from 24 to 255.0.0.0.
+      Backup (floor): change the address from 10.0.0.247 to 2.0.0.247, and the mask from 24 to 255.0.0.0.
+
+    As written: 0 queries, 0 duplicates, 40 of 43 required connections passing.
+    After 2 changes: 0 queries, 0 duplicates, 43 of 43 required connections passing.
+
+    """
+  expect_with_forty_nodes("", rest)
+}
+
+test "and one device that does need a climb doesn't bring them back" with scenarios {
+  rest = """
+    One-way pairs
+      Rack (2.0.0.248/24) sees Spot (2.0.0.50/28), which doesn't see it back.
+
+    Connections that fail
+      Backup (10.0.0.247/24) and Console (2.1.0.245/24) don't see each other.
+      Backup (10.0.0.247/24) and Hazer (2.0.0.246/16) don't see each other.
+      Rack (2.0.0.248/24) and Backup (10.0.0.247/24) don't see each other.
+
+    Suggested changes: make all of them, since some work only together
+      Console (floor): change the mask from 24 to 255.0.0.0.
+      Backup (floor): change the address from 10.0.0.247 to 2.0.0.247, and the mask from 24 to 255.0.0.0.
+      Spot (ladder): change the mask from 28 to 255.255.255.0.
+
+    As written: 0 queries, 0 duplicates, 40 of 44 required connections passing.
+    After 3 changes: 0 queries, 0 duplicates, 44 of 44 required connections passing.
+
+    """
+  expect_with_forty_nodes("Spot,2.0.0.50,28,Stage,yes,no,Rack\n", rest)
+}
