@@ -383,3 +383,33 @@ test "if one change would mend everything, the plan does too, for no more effort
 
   expect tried > 500
 }
+
+// The order of preference in NOTES.md: the problems that are left, the effort, and the typing.
+fn Model.cost_of(self, plan: Plan) -> (Int, Int, Int) {
+  before = @worlds()
+  worlds = before.map(world => with_changes(world, plan))
+  var problems = @needs.count(((a, b)) => not worlds.all(world => @is_two_way(world, a, b)))
+  var effort = 0, typing = 0
+  for a, unit in @units {
+    if List.filled_by(a, b => b).any(b => worlds.all(world => @clashes(world, a, b))) {
+      problems += 1
+    }
+
+    if plan.changes[a] is not none { effort += unit.effort() }
+    if worlds[0][a].address != before[0][a].address { typing += 2 }
+    if worlds[0][a].prefix != before[0][a].prefix { typing += 1 }
+  }
+
+  (problems, effort, typing)
+}
+
+test "the usual list is never worse than the one from the floor" {
+  mix = each(Mix.all)
+  var rng = random.new(5)
+  for seed in 0..2000 {
+    drawn = random_model(seed, 9, mix)
+    model = if seed < 1500 { drawn } else { drawn.on_tour(edit rng) }
+    expect model.cost_of(search.suggest(model.rig()))
+      <= model.cost_of(search.suggest(model.rig(), is_floor_only: true))
+  }
+}

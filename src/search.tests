@@ -121,3 +121,33 @@ test "a new address skips those that answered a scan, on any run" {
   plan = suggest(Rig { ..rig, scan: scan_of(rig, ["10.0.0.5", "run: pit", "10.0.0.6"]) })
   expect plan.changes == [Setting { address: 0x0a00_0007, prefix: 8 }, none, none]
 }
+
+fn passing_count(plan: Plan) -> Int {
+  after = plan.after()
+  after.links.count(link => after.verdict(link) is :passes)
+}
+
+// The first four devices can be mended from the floor, and the nodes work with the first of them.
+fn with_forty_nodes(node: Str, extra: Str, needs: [Size]) -> Rig {
+  nodes = List.filled_by(40, at => "2.1.0.{at + 1}/24 {node}")
+  floor: List<Str> = ["2.1.0.245/24", "2.0.0.246/16", "10.0.0.247/24", "2.0.0.248/24 locked"]
+  var links: List<(Size, Size)> = [(2, 0), (2, 1), (3, 2)]
+  for index in 4..44 { links.push((index, 0)) }
+  for peer in needs { links.push_unique((44, peer)) }
+  rig_of(floor + nodes.map(text => text[..]) + [extra], links)
+}
+
+test "wherever one more device is, forty working nodes are changed only if that mends more" {
+  network = each("2.0.0", "2.0.1", "2.1.0", "2.1.1", "2.2.0", "10.0.0", "10.0.1", "192.168.1")
+  extra = "{network}.{each("50/8", "50/16", "50/24", "50/28", "248/24")} ladder"
+  for first in 0..5 {
+    for second in 0..=first {
+      plan = suggest(with_forty_nodes("ladder", extra, [first, second]))
+      spared = suggest(with_forty_nodes("locked", extra, [first, second]))
+
+      // The first node may be one that the new device needs.
+      expect plan.changes[5..44].all(change => change is none)
+        or passing_count(plan) > passing_count(spared)
+    }
+  }
+}
