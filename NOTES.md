@@ -18,6 +18,7 @@
 15. `--no-ladder` changes nothing that the report says of the rig as written, nor the exit code.
 16. Laying one cable for each line that asks for one never makes a loop.
 17. Text under a blank heading is never passed over.
+18. The usual list never mends less than the `--no-ladder` one, nor takes more effort to mend as much.
 
 ## Other rules
 - A padded address may mean its decimal number or inet_aton's octal one. Its connections pass if they work under both. One that's the same in both, such as `192.168.001.005`, is still queried, and is judged by that one number. So is one that a scan has settled.
@@ -34,7 +35,7 @@
 - The same address on two separate runs isn't a duplicate. If the cables that connections need would join those runs, the report warns against each cable of that network, and names one such clash. That's the first address under "Not on the sheets" that would clash there, with a listed device or another unlisted one. Only if there's none is it a clash between two listed devices. It also says if a cable alone wouldn't make its connection pass.
 - A connection doesn't pass if either end has a duplicate address.
 - Only required connections are listed as one-way pairs.
-- Mending more problems comes first, then less effort, and then changing a mask rather than an address. One change up a ladder is as much effort as five on the floor.
+- Mending more problems comes first, then less effort, and then changing a mask rather than an address. A problem is a connection on one run whose ends aren't sure to see each other, or a surplus holder of an address. One change up a ladder is as much effort as five on the floor. By this order, the usual list is never worse than the `--no-ladder` one.
 - A change is suggested for a connection that a duplicate will still stop, even up a ladder. It counts as much as one that makes a connection pass now, and may be chosen over it.
 - `--no-ladder` lists just the changes that you'd get without it if every device that takes a ladder were locked. "Check first", "Left to sort out" and the "After" line go by those changes, and by the real locks.
 - With `--no-ladder`, a duplicate or a connection for which no safe change was found ends with `it may take a ladder.` if one of its own devices takes a ladder and isn't locked. So does such a connection if the usual list would make it pass.

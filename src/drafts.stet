@@ -68,6 +68,16 @@ pub fn Draft.new(rig: Rig) -> Draft {
   Draft { nodes, duplicates, taken: rig.taken(), changes: rig.devices.map(_ => none) }
 }
 
+pub fn Draft.with_changes(rig: Rig, changes: [Setting?]) -> Draft {
+  var draft = Draft(rig)
+  for index, change in changes {
+    if change is some(setting) { draft.move(index, setting) }
+  }
+
+  draft.keep_trial()
+  draft
+}
+
 pub fn Draft.peers(self, index: Size) -> [Size] { @nodes[index].peers }
 pub fn Draft.is_taken(self, address: u32) -> Bool { @taken.has(address) }
 

@@ -1,9 +1,9 @@
 // Looks for a short list of changes. Finding the very shortest is as hard as a vertex cover, so
 // this keeps making the best move that it can see, until no move helps.
 import ./devices { Device }
-import ./drafts { Draft, Score }
+import ./drafts { Draft, Score, ladder_effort }
 import ./fitting { fit_to, renumber, widen_to }
-import ./plans { Plan }
+import ./plans { Plan, may_change }
 import ./rig { Rig }
 import ./subnets { Setting }
 
@@ -14,9 +14,12 @@ type Move =
   | renumber(Size)                    // give up a duplicate address
   | restore(Size)                     // take back a change, which later ones may have made needless
 
-// Each of these finds plans that the other misses. Cheap moves can add up to more than one that
+// Each of these finds plans that the others miss. Cheap moves can add up to more than one that
 // mends the same problems at once, and a big move can cost more than several cheap ones.
-type Strategy = cheapest_first | biggest_first
+type Strategy =
+  | cheapest_first
+  | biggest_first
+  | sparing  // cheapest first, but it looks harder for a way around a costly move
 
 // Moves are ordered by rank, and then by what they cost for each problem that they mend. That's
 // negative if the move saves effort.
@@ -27,9 +30,11 @@ type Offer { move: Move, price: Price }
 pub fn suggest(rig: Rig, is_floor_only: Bool = false) -> Plan {
   claim result.rig == rig and result.is_floor_only() == is_floor_only
 
-  usual = Plan.checked(rig, search(rig).changes) else panic("the search keeps only safe trials")
+  from_floor = search(with_ladders_locked(rig))
+  usual = Plan.checked(rig, search_with_ladder(rig, from_floor).changes)
+    else panic("the search keeps only safe trials")
   if not is_floor_only { return usual }
-  usual.without_ladder(search(with_ladders_locked(rig)).changes)
+  usual.without_ladder(from_floor.changes)
     else panic("the search keeps only safe trials, and moves nothing that's locked")
 }
 
@@ -38,14 +43,38 @@ fn with_ladders_locked(rig: Rig) -> Rig {
   Rig { ..rig, devices }
 }
 
-fn search(rig: Rig) -> Draft {
-  cheap = search_by(rig, :cheapest_first)
-  big = search_by(rig, :biggest_first)
-  if big.score < cheap.score { big } else { cheap }
+fn search_with_ladder(rig: Rig, from_floor: Draft) -> Draft {
+  // Having a ladder never makes the list worse.
+  claim result.score <= from_floor.score
+
+  if not rig.devices.any(device => device.needs_ladder and may_change(device)) { return from_floor }
+  direct = search(rig)
+  best = better_of(direct, from_floor)
+  if not takes_a_ladder(rig, direct) { return best }
+
+  // Fewer climbs may do once all that can be mended from the floor has been.
+  better_of(best, search_by(Draft.with_changes(rig, from_floor.changes), :sparing))
 }
 
-fn search_by(rig: Rig, strategy: Strategy) -> Draft {
-  var draft = Draft(rig)
+fn takes_a_ladder(rig: Rig, draft: Draft) -> Bool {
+  for index, device in rig.devices {
+    if device.needs_ladder and draft.changes[index] is not none { return true }
+  }
+
+  false
+}
+
+fn search(rig: Rig) -> Draft {
+  better_of(search_by(Draft(rig), :cheapest_first), search_by(Draft(rig), :biggest_first))
+}
+
+// A tie goes to the first.
+fn better_of(take first: Draft, take second: Draft) -> Draft {
+  if second.score < first.score { second } else { first }
+}
+
+fn search_by(take start: Draft, strategy: Strategy) -> Draft {
+  var draft = start
   while improve(edit draft, strategy) {}
   draft
 }
@@ -63,8 +92,13 @@ fn improve(edit draft: Draft, strategy: Strategy) -> Bool {
     draft.undo_trial()
   }
 
+  cheapest = offers.peek()?.price.effort else return false
+  costly = 2.0 * max(cheapest, F64(ladder_effort))
+
   // The moves made since an offer was priced may have raised its price, and then it waits its turn.
   while offers.pop(is_cheaper) is some(offer) {
+    // They may also have opened a cheaper way, which only the next round can offer.
+    if strategy is :sparing and offer.price.effort > costly { break }
     if attempt(edit draft, offer.move, strategy) is some(price) {
       repriced = Offer { ..offer, price }
       if is_cheaper(offer, repriced) {
