@@ -4,7 +4,7 @@ import ./subnets { Prefix, Setting, is_assignable, mask_of }
 
 // The masks that a crew expects to see, from the narrowest. Nothing wider is ever introduced.
 const usual_prefixes: List<Prefix> = [24, 16, 8]
-const widest_prefix = 8
+pub const widest_prefix = 8
 
 // Returns a setting with which the device and the anchor see each other. Of those that reach the
 // most other peers, it's the one with the least to type.

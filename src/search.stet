@@ -2,7 +2,7 @@
 // this keeps making the best move that it can see, until no move helps.
 import ./devices { Device }
 import ./drafts { Draft, Score, ladder_effort }
-import ./fitting { fit_to, renumber, widen_to }
+import ./fitting { fit_to, renumber, widen_to, widest_prefix }
 import ./plans { Plan, may_change }
 import ./rig { Rig }
 import ./subnets { Setting }
@@ -146,7 +146,12 @@ fn attempt(edit draft: Draft, move: Move, strategy: Strategy) -> Price? {
   match move {
     :join(device, anchor) => {
       if draft.reaches(draft.current(device), anchor) { return none }
-      lead(edit draft, device, try fit_to(draft, device, anchor))
+      setting = try fit_to(draft, device, anchor)
+      if strategy is :sparing {
+        lead_sparingly(edit draft, device, setting)
+      } else {
+        lead(edit draft, device, setting)
+      }
     }
     :meet(device, peer) => {
       if draft.reaches(draft.current(device), peer) { return none }
@@ -183,6 +188,24 @@ fn restore(edit draft: Draft, device: Size) {
   twin = draft.twins(device).first_where(twin => draft.can_move(twin) and draft.is_duplicated(twin))
     else return
   if renumber(draft, twin) is some(setting) { lead(edit draft, twin, setting) }
+}
+
+// With the widest mask, a device may still see its peers where they are, so that their own peers
+// needn't follow. It gets that mask only if this saves the effort of a climb.
+fn lead_sparingly(edit draft: Draft, device: Size, setting: Setting) {
+  before = draft.score
+  lead(edit draft, device, setting)
+  effort_to_beat = draft.score.effort - ladder_effort
+  if effort_to_beat <= before.effort or setting.prefix <= widest_prefix { return }
+
+  draft.undo_trial()
+  lead(edit draft, device, Setting { ..setting, prefix: widest_prefix })
+  if draft.score.effort <= effort_to_beat and draft.score < before and draft.is_trial_safe() {
+    return
+  }
+
+  draft.undo_trial()
+  lead(edit draft, device, setting)
 }
 
 // Moves a device, and then each device that would otherwise be cut off from one that has moved.

@@ -137,6 +137,13 @@ fn with_forty_nodes(node: Str, extra: Str, needs: [Size]) -> Rig {
   rig_of(floor + nodes.map(text => text[..]) + [extra], links)
 }
 
+test "a device that has to move takes a wide mask, if its console's nodes can then stay" {
+  plan = suggest(with_forty_nodes("ladder", "2.1.0.50/16 ladder", [1, 3]))
+  expect plan.changes[0] == Setting { address: 0x0201_00f5, prefix: 8 }
+  expect plan.changes[2] == Setting { address: 0x0200_00f7, prefix: 8 }
+  expect plan.changes.count(change => change is not none) == 3 and passing_count(plan) == 45
+}
+
 test "wherever one more device is, forty working nodes are changed only if that mends more" {
   network = each("2.0.0", "2.0.1", "2.1.0", "2.1.1", "2.2.0", "10.0.0", "10.0.1", "192.168.1")
   extra = "{network}.{each("50/8", "50/16", "50/24", "50/28", "248/24")} ladder"
