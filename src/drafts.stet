@@ -1,4 +1,5 @@
 // The search's working copy of a plan. It keeps its score as it's edited, and can undo a trial.
+import ./address_sets { AddressSet }
 import ./plans { may_change, survives }
 import ./rig { Rig }
 import ./subnets { Setting, see_each_other }
@@ -27,6 +28,7 @@ pub fn Score.minus(self, other: Score) -> Score {
 type Node {
   settings: List<Setting>,
   may_change: Bool,
+  is_in_trial: Bool = false,
   effort: Int,
   peers: List<Size> = [],   // the devices on its run that it has a required connection with
   duplicate: Size? = none,  // its position in `duplicates`
@@ -39,10 +41,11 @@ pub type Draft {
   nodes: List<Node>,
   duplicates: List<Duplicate>,
   // Addresses on the sheets stay taken, so that the changes can be made in any order.
-  taken: Set<u32>,
+  pub readonly taken: AddressSet,
   pub readonly changes: List<Setting?>,
   pub readonly score: Score = Score {},  // relative to changing nothing
-  before_trial: Map<Size, Setting> = Map(),
+  before_trial: List<(Size, Setting)> = [],
+  score_before_trial: Score = Score {},
 }
 
 pub fn Draft.new(rig: Rig) -> Draft {
@@ -65,7 +68,12 @@ pub fn Draft.new(rig: Rig) -> Draft {
     duplicates.push(Duplicate { holders, staying: holders.size })
   }
 
-  Draft { nodes, duplicates, taken: rig.taken(), changes: rig.devices.map(_ => none) }
+  Draft {
+    nodes,
+    duplicates,
+    taken: AddressSet.of(rig.taken()),
+    changes: rig.devices.map(_ => none),
+  }
 }
 
 pub fn Draft.with_changes(rig: Rig, changes: [Setting?]) -> Draft {
@@ -79,11 +87,10 @@ pub fn Draft.with_changes(rig: Rig, changes: [Setting?]) -> Draft {
 }
 
 pub fn Draft.peers(self, index: Size) -> [Size] { @nodes[index].peers }
-pub fn Draft.is_taken(self, address: u32) -> Bool { @taken.has(address) }
 
 // Whether the device may be changed, and hasn't been in this trial.
 pub fn Draft.can_move(self, index: Size) -> Bool {
-  @nodes[index].may_change and not @before_trial.has(index)
+  @nodes[index].may_change and not @nodes[index].is_in_trial
 }
 
 // The setting on the sheet, of a device that may be changed.
@@ -126,35 +133,43 @@ pub fn Draft.is_duplicated(self, index: Size) -> Bool {
 pub fn Draft.move(edit self, index: Size, setting: Setting) {
   require @can_move(index)
 
-  @before_trial[index] = @current(index)
+  @before_trial.push((index, @current(index)))
+  @nodes[index].is_in_trial = true
+  old_share = @share_of_score(index)
   @set(index, setting)
+  @score = @score.minus(old_share.minus(@share_of_score(index)))
 }
 
 pub fn Draft.is_trial_safe(self) -> Bool {
-  @before_trial.all((index, _) => @peers(index).all(peer => {
+  @before_trial.all(((index, _)) => @peers(index).all(peer => {
     survives(@nodes[index].settings, @nodes[peer].settings, @changes[index], @changes[peer])
   }))
 }
 
-pub fn Draft.keep_trial(edit self) { @before_trial = Map() }
+pub fn Draft.keep_trial(edit self) {
+  while @before_trial.pop() is some((index, _)) { @nodes[index].is_in_trial = false }
+  @score_before_trial = @score
+}
 
 pub fn Draft.undo_trial(edit self) {
-  moved = replace(edit @before_trial, Map())
-  for _, entry in reverse moved.entry_list() { @set(entry.key, entry.value) }
+  while @before_trial.pop() is some((index, setting)) {
+    @set(index, setting)
+    @nodes[index].is_in_trial = false
+  }
+
+  @score = @score_before_trial
 }
 
 fn Draft.set(edit self, index: Size, setting: Setting) {
-  old_share = @share_of_score(index)
   @count_address(index, is_held: false)
   @changes[index] = if setting == @original(index) { none } else { setting }
   @count_address(index, is_held: true)
-  @score = @score.minus(old_share.minus(@share_of_score(index)))
 }
 
 fn Draft.count_address(edit self, index: Size, is_held: Bool) {
   address = @current(index).address
   if not @keeps_address(index) {
-    _ = if is_held { @taken.add(address) } else { @taken.swap_remove(address) }
+    @taken.mark(address, is_held)
   } else if @nodes[index].duplicate is some(at) {
     @duplicates[at].staying += if is_held { 1 } else { -1 }
   }

@@ -2,6 +2,8 @@ import ./fixtures { rig_of }
 
 fn at(address: u32, prefix: Int) -> Setting { Setting { address, prefix } }
 
+fn Draft.is_taken(self, address: u32) -> Bool { @taken.streak_from(address) > 0 }
+
 test "the score follows each change, and undoing a trial restores it" {
   var draft = Draft(rig_of(["10.0.0.1/8", "10.0.1.2/24 ladder", "2.0.0.3/8"], [(0, 1), (0, 2)]))
   draft.move(1, at(0x0a00_0102, 8))

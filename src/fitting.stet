@@ -24,10 +24,29 @@ pub fn fit_to(draft: Draft, index: Size, anchor: Size) -> Setting? {
   options.retain(setting => draft.reaches(setting, anchor))
 
   // A peer that can't follow this device matters more than any that can.
-  options.min_by(setting => {
-    missed = draft.peers(index).filter(peer => not draft.reaches(setting, peer))
-    (missed.count(peer => not draft.can_move(peer)), missed.size)
-  })
+  var best: Setting? = none, fewest = (0, 0)
+  for setting in options {
+    missed = count_missed(draft, index, setting)
+    if missed == (0, 0) { return setting }
+    if best is none or missed < fewest {
+      best = setting
+      fewest = missed
+    }
+  }
+
+  best
+}
+
+// Of the peers that a device wouldn't reach, how many can't follow it, and how many there are.
+fn count_missed(draft: Draft, index: Size, setting: Setting) -> (Int, Int) {
+  var fixed = 0, total = 0
+  for peer in draft.peers(index) {
+    if draft.reaches(setting, peer) { continue }
+    total += 1
+    if not draft.can_move(peer) { fixed += 1 }
+  }
+
+  (fixed, total)
 }
 
 fn with_prefixes(address: u32, preferred: [Prefix]) -> List<Setting> {
@@ -94,13 +113,17 @@ fn free_address(draft: Draft, neighbor: Setting, own: u32) -> u32? {
   if not is_assignable(neighbor.address) { return none }
   start = (neighbor.address & 0xffff_ff00) | (own & 0xff)
   host_mask = ~mask_of(neighbor.prefix)
-  for step in 0..=host_mask {
+  var step = 0
+  while step <= host_mask {
     // This wraps around to the start of the subnet.
-    address = neighbor.network() | ((start +% step) & host_mask)
-    if (address & 0xff) is 1..=254
-        and not draft.is_taken(address)
-        and not neighbor.reserves(address) {
+    address = neighbor.network() | ((start +% u32(step)) & host_mask)
+    taken = draft.taken.streak_from(address)
+    if taken > 0 {
+      step += min(taken, Int(neighbor.broadcast() - address) + 1)
+    } else if (address & 0xff) is 1..=254 and not neighbor.reserves(address) {
       return address
+    } else {
+      step += 1
     }
   }
 

@@ -1,3 +1,4 @@
+import random
 import ./fixtures { rig_of }
 
 // A draft in which the first device needs each of the others.
@@ -43,4 +44,23 @@ test "a renumbered device stays within its narrowest peer's subnet" {
 test "a renumbered device leaves a full subnet, or a reserved address" {
   expect shown(renumber(star(["10.0.0.2/30", "10.0.0.1/8"]), 0)) == "10.0.0.3/24"
   expect shown(renumber(star(["10.0.0.255/24", "10.0.0.1/24"]), 0)) == "10.0.0.2/24"
+}
+
+test "in a crowded subnet, the next free address is found, going round at the end" {
+  prefix = each(23, 24, 26, 27, 30)
+  size = 1 << (32 - prefix)
+  var rng = random.new(6)
+  for _ in 0..10 {
+    odds = 2.pow(rng.below(10))
+    hosts = List.filled_by(512, host => host).filter(_ => rng.below(odds) > 0)
+    rows = hosts.map(host => "10.0.{host / 256}.{host % 256}/8")
+    draft = Draft(rig_of(rows.map(row => row[..]), []))
+    taken = Set.of(hosts + [0, 255, 256, size - 1])
+    for own in 0..256 {
+      free =
+        List.filled_by(size, step => (own + step) % size).first_where(host => not taken.has(host))
+      expect free_address(draft, Setting { address: 0x0a00_0001, prefix }, u32(own))
+        == free.map(host => u32(0x0a00_0000 + host))
+    }
+  }
 }

@@ -64,7 +64,7 @@ pub fn Setting.sees(self, address: u32) -> Bool {
   claim result
     == (is_local(self, address) and is_host(@address, @prefix) and is_host(address, @prefix))
 
-  @is_usable() and @covers(address) and is_assignable(address) and not @reserves(address)
+  @covers(address) and @is_usable() and is_assignable(address) and not @reserves(address)
 }
 
 pub fn see_each_other(first: Setting, second: Setting) -> Bool {
