@@ -2,7 +2,7 @@
 import ./address_sets { AddressSet }
 import ./plans { may_change, survives }
 import ./rig { Rig }
-import ./subnets { Setting, see_each_other }
+import ./subnets { Prefix, Setting, see_each_other }
 
 // One change up a ladder is as much effort as this many on the floor.
 pub const ladder_effort = 5
@@ -36,6 +36,17 @@ type Node {
 
 // The devices that certainly share one address on the sheets, and how many of them still have it.
 type Duplicate { holders: List<Size>, staying: Int }
+
+// All that tells one device from another when its change is taken back. Its addresses count only as
+// far as a usual mask, its own or a peer's can tell them apart.
+pub data Likeness {
+  peers: List<Size>,
+  effort: Int,
+  duplicate: Size?,
+  keeps_address: Bool,
+  original: Setting,
+  current: Setting,
+}
 
 pub type Draft {
   nodes: List<Node>,
@@ -127,6 +138,32 @@ pub fn Draft.is_contested(self, index: Size) -> Bool {
 
 pub fn Draft.is_duplicated(self, index: Size) -> Bool {
   @keeps_address(index) and @is_contested(index)
+}
+
+pub fn Draft.likeness(self, index: Size) -> Likeness {
+  node = @nodes[index]
+  var narrowest: Prefix = 24
+  for device in node.peers + [index] {
+    for setting in @nodes[device].settings + @settings(device) {
+      narrowest = max(narrowest, setting.prefix)
+    }
+  }
+
+  Likeness {
+    peers: node.peers,
+    effort: node.effort,
+    duplicate: node.duplicate,
+    keeps_address: @keeps_address(index),
+    original: as_first_host(@original(index), narrowest),
+    current: as_first_host(@current(index), narrowest),
+  }
+}
+
+// The ends of the block stay as they are, since a mask may reserve them.
+fn as_first_host(setting: Setting, prefix: Prefix) -> Setting {
+  block = Setting { ..setting, prefix }
+  if not (block.network() < setting.address < block.broadcast()) { return setting }
+  Setting { ..setting, address: block.network() + 1 }
 }
 
 // Changes a device as part of the trial. The address has to be its own, or one that isn't taken.

@@ -1,7 +1,7 @@
 // Looks for a short list of changes. Finding the very shortest is as hard as a vertex cover, so
 // this keeps making the best move that it can see, until no move helps.
 import ./devices { Device }
-import ./drafts { Draft, Score, ladder_effort }
+import ./drafts { Draft, Likeness, Score, ladder_effort }
 import ./fitting { fit_to, renumber, widen_to, widest_prefix }
 import ./plans { Plan, may_change }
 import ./rig { Rig }
@@ -83,14 +83,7 @@ fn search_by(take start: Draft, strategy: Strategy) -> Draft {
 // score, so the search ends.
 fn improve(edit draft: Draft, strategy: Strategy) -> Bool {
   score_before = draft.score
-  var offers = Heap<Offer>()
-  for move in moves(draft) {
-    if attempt(edit draft, move, strategy) is some(price) {
-      offers.push(Offer { move, price }, is_cheaper)
-    }
-
-    draft.undo_trial()
-  }
+  var offers = find_offers(edit draft, strategy)
 
   cheapest = offers.peek()?.price.effort else return false
   costly = 2.0 * max(cheapest, F64(ladder_effort))
@@ -112,6 +105,31 @@ fn improve(edit draft: Draft, strategy: Strategy) -> Bool {
   }
 
   draft.score < score_before
+}
+
+fn find_offers(edit draft: Draft, strategy: Strategy) -> Heap<Offer> {
+  var offers = Heap<Offer>(), restore_prices = Map<Likeness, Price?>()
+  for move in moves(draft) {
+    // Restoring one node may drag the whole rig back with it, so like nodes share one trial.
+    quote = if move is :restore(device) {
+      restore_prices.get_or_insert_by(
+        draft.likeness(device),
+        () => try_out(edit draft, move, strategy),
+      )
+    } else {
+      try_out(edit draft, move, strategy)
+    }
+
+    if quote is some(price) { offers.push(Offer { move, price }, is_cheaper) }
+  }
+
+  offers
+}
+
+fn try_out(edit draft: Draft, move: Move, strategy: Strategy) -> Price? {
+  price = attempt(edit draft, move, strategy)
+  draft.undo_trial()
+  price
 }
 
 fn is_cheaper(a: Offer, b: Offer) -> Bool {
