@@ -1,5 +1,9 @@
 # Notes
 
+## Open questions about the spec
+- **May a rig that used to be quick take more than twice as long?** Rule 18 means always working out the floor's list too. That's slow if it moves thousands of devices that each need different peers, where one climb would do. One chain of 3,000 takes 9 s, though the climb is found in 0.1 s. Rule 18 wins.
+- **Should a cable's warning name an unlisted device that clashes only until the changes are made?** It doesn't, since cables are judged after the changes. So giving the runs one name before making the changes can still drop that device from "Not on the sheets", until they're on the sheet.
+
 ## Rules that must always hold
 1. A connection passes only when each end sees the other as local, on the same cable run, under every reading of their addresses that a scan hasn't ruled out.
 2. An address with two possible readings is always queried, even once a scan has settled it.
@@ -43,7 +47,7 @@
 - Each row stands alone, even if several are ports of one device.
 - An address that could be anything doesn't hold up the changes on its run. "Check first" lists such devices in sheet order, on each run where a device gets a new address. It doesn't look across a cable that the report asks for. A change of mask alone doesn't count, nor does an unknown mask, and the list changes neither the totals nor the exit code.
 - A suggested address is on no sheet and in no scan, on any run, and doesn't end in 0 or 255. It keeps the device's last number if that's free and fits the subnet.
-- No mask is widened past 255.0.0.0.
+- No mask is widened past 255.0.0.0. A device that moves may get that mask where a narrower one would cost more climbs.
 - Names, runs and headings match whatever their case, outer spaces and invisible characters, and any space between words counts as one. `y` and `n` do for `yes` and `no`, and a blank doesn't.
 - `TBD`, `TBC` and `unknown` are matched as runs are. A letter that can't be seen doesn't make a run's name, and any numeral does, even `Ⅲ` or `③`.
 - A cell that looks as if it holds a row stops the check with 2, since two ditto marks make CSV hide the row between them. That's a cell with a line break and seven or more parts between commas and breaks, of which one is a yes or a no.
