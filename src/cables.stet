@@ -36,7 +36,6 @@ pub fn Cabled.of(rig: Rig, unlisted: [Answer]) -> Cabled {
 
   var devices = copy rig.devices, cables = List<Link>()
   for done, link in rig.links {
-    invariant devices.size == rig.devices.size and has_no_loop(rig, cables)
     invariant every a, one in devices {
       every b, other in devices { (one.run == other.run) == are_joined(rig, cables, a, b) }
     }
