@@ -2,7 +2,7 @@
 
 ## Open questions about the spec
 - **May a rig that used to be quick take more than twice as long?** Rule 18 means always working out the floor's list too. That's slow if it moves thousands of devices that each need different peers, where one climb would do. One chain of 3,000 takes 9 s, though the climb is found in 0.1 s. Rule 18 wins.
-- **Should a cable's warning name an unlisted device that clashes only until the changes are made?** It doesn't, since cables are judged after the changes. So giving the runs one name before making the changes can still drop that device from "Not on the sheets", until they're on the sheet.
+- **Should a cable's warning name an unlisted device that clashes only until the changes are made?** It doesn't, since cables are judged after the changes. So giving the runs one name before making the changes can still drop that device from "Not on the sheets".
 
 ## Rules that must always hold
 1. A connection passes only when each end sees the other as local, on the same cable run, under every reading of their addresses that a scan hasn't ruled out.
