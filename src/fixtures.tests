@@ -1,9 +1,11 @@
-// Short ways for tests to write devices, rigs and scans.
+// Short ways for tests to write sheets, devices, rigs and scans.
 import ./devices { Device, Entry }
 import ./rig { Link, Rig }
 import ./scan_files
 import ./scans { Scan }
 import ./sheets { TextFile }
+
+pub const header = "name,address,mask,run,ladder,locked,needs\n"
 
 // Reads a device such as "10.0.0.1/24", which may be followed by "locked", "ladder" and "@RUN".
 pub fn device(text: Str, name: Str = "device") -> Device {

@@ -1,20 +1,42 @@
 // These tests run the real main on a simulated machine.
 import random
 import server/scenarios { CommandResult, run_command, write_file }
+import ./fixtures { header }
 import ./model { Mix, random_model, written_out }
 import ./pings { random_pings, settled }
 import ./printouts
 
-const header = "name,address,mask,run,ladder,locked,needs\n"
+// Runs the command in a folder that has just these files, each a name and its text.
+pub fn run_loadin(arguments: Str, files: [(Text, Text)]) -> CommandResult {
+  var result = CommandResult {}
+  scenarios.run(main, autostart: false, () => {
+    for (name, text) in files { write_file(name, text) }
+    result = run_command(arguments)
+  })
 
-const tour: Text = "{header}Desk,10.0.0.1,255.0.0.0,stage,no,no,Node\n"
-const good: Text = "{header}Node,10.0.0.2,255.255.255.0,stage,yes,no,\n"
-const narrow: Text = "{header}Node,10.0.1.2,255.255.255.0,stage,yes,no,\n"
-
-fn with_sheets(scene: fn()) {
-  files: [(Str, [u8])] = [("tour.csv", tour), ("good.csv", good), ("narrow.csv", narrow)]
-  scenarios.run(main, autostart: false, files: files, scene)
+  result
 }
+
+pub fn sheet(name: Str, rows: Str) -> (Text, Text) { (name, header + rows) }
+
+// Runs the command on rig.csv, which has these rows, with the scans 0.txt, 1.txt and so on.
+// --no-ladder is tried at each place on the command line.
+pub fn run_on(rows: Str, scans: [Str] = [], is_floor_only: Bool = false) -> CommandResult {
+  var files: List<(Text, Text)> = [sheet("rig.csv", rows)], words = List<Text>()
+  for index, scan in scans {
+    files.push(("{index}.txt", scan))
+    words.push("--scan {index}.txt")
+  }
+
+  words.push("rig.csv")
+  if is_floor_only { words.insert(each(0..=words.size), "--no-ladder") }
+  run_loadin(words.join(" "), files)
+}
+
+// A desk that needs a node, and two sheets that have one. The narrow node doesn't see the desk.
+pub const tour = sheet("tour.csv", "Desk,10.0.0.1,255.0.0.0,stage,no,no,Node\n")
+pub const good = sheet("good.csv", "Node,10.0.0.2,255.255.255.0,stage,yes,no,\n")
+pub const narrow = sheet("narrow.csv", "Node,10.0.1.2,255.255.255.0,stage,yes,no,\n")
 
 test "a rig with nothing wrong exits with 0" with scenarios {
   stdout = """
@@ -24,9 +46,7 @@ test "a rig with nothing wrong exits with 0" with scenarios {
     As written: 0 queries, 0 duplicates, 1 of 1 required connection passing.
 
     """
-  with_sheets(() => {
-    expect run_command("tour.csv good.csv") == CommandResult { stdout }
-  })
+  expect run_loadin("tour.csv good.csv", [tour, good]) == CommandResult { stdout }
 }
 
 test "a one-way pair exits with 1" with scenarios {
@@ -41,9 +61,7 @@ test "a one-way pair exits with 1" with scenarios {
     After 1 change: 0 queries, 0 duplicates, 1 of 1 required connection passing.
 
     """
-  with_sheets(() => {
-    expect run_command("tour.csv narrow.csv") == CommandResult { exit_code: 1, stdout }
-  })
+  expect run_loadin("tour.csv narrow.csv", [tour, narrow]) == CommandResult { exit_code: 1, stdout }
 }
 
 test "a missing cable exits with 1, though nothing else is wrong" with scenarios {
@@ -57,55 +75,44 @@ test "a missing cable exits with 1, though nothing else is wrong" with scenarios
     As written: 0 queries, 0 duplicates, 0 of 1 required connection passing.
 
     """
-  with_sheets(() => {
-    write_file("pit.csv", good.replace("stage", "pit"))
-    expect run_command("tour.csv pit.csv") == CommandResult { exit_code: 1, stdout }
-  })
+  pit = sheet("pit.csv", "Node,10.0.0.2,255.255.255.0,pit,yes,no,\n")
+  expect run_loadin("tour.csv pit.csv", [tour, pit]) == CommandResult { exit_code: 1, stdout }
 }
 
 test "a cable isn't asked for if it would make a duplicate" with scenarios {
   rows = "Node,10.0.0.2,8,stage,no,no,\n"
     + "Rack,10.0.0.3,8,pit,no,yes,Desk;Panel\n"
     + "Panel,10.0.0.1,8,pit,no,yes,\n"
-  with_sheets(() => {
-    write_file("house.csv", header + rows)
-    expect run_command("tour.csv house.csv").stdout.contains("""
-      Left to sort out
-        Rack and Desk: don't join pit and stage yet, since Desk on stage and Panel on pit could clash at 10.0.0.1. Give the runs that you'd join one name, and check again.
-      """)
-  })
+  house = sheet("house.csv", rows)
+  expect run_loadin("tour.csv house.csv", [tour, house]).stdout.contains("""
+    Left to sort out
+      Rack and Desk: don't join pit and stage yet, since Desk on stage and Panel on pit could clash at 10.0.0.1. Give the runs that you'd join one name, and check again.
+    """)
 }
 
 test "a duplicate is found on the last of several sheets" with scenarios {
-  with_sheets(() => {
-    write_file("rental.csv", "{header}Hazer,10.0.0.2,8,STAGE,no,no,\n")
-    result = run_command("tour.csv good.csv rental.csv")
-    expect result.exit_code == 1
-    expect result.stdout.starts_with("Duplicates\n  10.0.0.2 on stage: Node, Hazer\n")
-  })
+  rental = sheet("rental.csv", "Hazer,10.0.0.2,8,STAGE,no,no,\n")
+  result = run_loadin("tour.csv good.csv rental.csv", [tour, good, rental])
+  expect result.exit_code == 1
+  expect result.stdout.starts_with("Duplicates\n  10.0.0.2 on stage: Node, Hazer\n")
 }
 
 test "a sheet that can't be used exits with 2" with scenarios {
-  with_sheets(() => {
-    expect run_command("tour.csv") == CommandResult {
-      exit_code: 2,
-      stderr: "loadin: tour.csv, line 2: Desk needs Node, which isn't on any sheet\n",
-    }
+  expect run_loadin("tour.csv", [tour]) == CommandResult {
+    exit_code: 2,
+    stderr: "loadin: tour.csv, line 2: Desk needs Node, which isn't on any sheet\n",
+  }
 
-    expect run_command("tour.csv lost.csv")
-      == CommandResult { exit_code: 2, stderr: "loadin: lost.csv: no such file or folder\n" }
-    expect run_command("").exit_code == 2
-  })
+  expect run_loadin("tour.csv lost.csv", [tour])
+    == CommandResult { exit_code: 2, stderr: "loadin: lost.csv: no such file or folder\n" }
+  expect run_loadin("", []).exit_code == 2
 }
 
 test "an address that's written with its mask isn't given to another device" with scenarios {
   rows = "Rack,10.0.0.5/24,24,stage,no,yes,\n"
     + "Node,10.0.0.1,24,stage,no,yes,\n"
     + "Desk,2.0.0.5,24,stage,no,no,Node\n"
-  with_sheets(() => {
-    write_file("all.csv", header + rows)
-    expect run_command("all.csv").stdout.contains("change the address from 2.0.0.5 to 10.0.0.6.\n")
-  })
+  expect run_on(rows).stdout.contains("change the address from 2.0.0.5 to 10.0.0.6.\n")
 }
 
 test "nor is one that's spaced out, or that touches a word" with scenarios {
@@ -113,36 +120,21 @@ test "nor is one that's spaced out, or that touches a word" with scenarios {
   rows = "Rack,{address},24,stage,no,yes,Node\n"
     + "Node,10.0.0.1,24,stage,no,yes,\n"
     + "Desk,2.0.0.5,24,stage,no,no,Node\n"
-  with_sheets(() => {
-    write_file("all.csv", header + rows)
-    expect run_command("all.csv").stdout.contains("change the address from 2.0.0.5 to 10.0.0.6.\n")
-  })
+  expect run_on(rows).stdout.contains("change the address from 2.0.0.5 to 10.0.0.6.\n")
 }
 
 test "the report and the exit code are what the model gives" with scenarios {
   mix = each(Mix.all)
-  scenarios.run(main, autostart: false, () => {
-    for seed in 0..300 {
-      model = random_model(seed, 9, mix)
-      rows = printouts.rows_of(model)
-      write_file("tour.csv", header + rows[..rows.size / 2].join(""))
-      write_file("house.csv", header + rows[rows.size / 2..].join(""))
-      result = run_command("tour.csv house.csv")
-      expect result.stderr == ""
-      expect result.exit_code == if printouts.is_all_well(model) { 0 } else { 1 }
-      printouts.expect_true_of(model, result.stdout)
-    }
-  })
-}
-
-// Runs the command on rig.csv, which has these rows.
-fn expect_result(rows: Str, expected: CommandResult) { expect_from_sheet(header + rows, expected) }
-
-fn expect_from_sheet(sheet: Str, expected: CommandResult) {
-  scenarios.run(main, autostart: false, () => {
-    write_file("rig.csv", sheet)
-    expect run_command("rig.csv") == expected
-  })
+  for seed in 0..300 {
+    model = random_model(seed, 9, mix)
+    rows = printouts.rows_of(model)
+    touring = sheet("tour.csv", rows[..rows.size / 2].join(""))
+    house = sheet("house.csv", rows[rows.size / 2..].join(""))
+    result = run_loadin("tour.csv house.csv", [touring, house])
+    expect result.stderr == ""
+    expect result.exit_code == if printouts.is_all_well(model) { 0 } else { 1 }
+    printouts.expect_true_of(model, result.stdout)
+  }
 }
 
 test "a ditto mark for a run doesn't hide a duplicate" with scenarios {
@@ -150,13 +142,13 @@ test "a ditto mark for a run doesn't hide a duplicate" with scenarios {
     + "Rack,10.0.0.1,24,Stage,no,yes,\n"
     + "Node,10.0.0.5,24,\"\"\"\",yes,no,\n"
   stderr = "loadin: rig.csv, line 4: the run isn't known\n"
-  expect_result(rows, CommandResult { exit_code: 2, stderr })
+  expect run_on(rows) == CommandResult { exit_code: 2, stderr }
 }
 
 test "two devices on TBD don't pass" with scenarios {
   rows = "Console,10.0.0.5,24,tbd,no,no,Rack\nRack,10.0.0.1,24,TBD,no,yes,\n"
   stderr = "loadin: rig.csv, line 2: the run isn't known\n"
-  expect_result(rows, CommandResult { exit_code: 2, stderr })
+  expect run_on(rows) == CommandResult { exit_code: 2, stderr }
 }
 
 test "a new address comes with the devices on its run that could already have it" with scenarios {
@@ -194,7 +186,7 @@ test "a new address comes with the devices on its run that could already have it
     After 1 change: 3 queries, 0 duplicates, 1 of 2 required connections passing.
 
     """
-  expect_result(rows, CommandResult { exit_code: 1, stdout })
+  expect run_on(rows) == CommandResult { exit_code: 1, stdout }
 }
 
 test "a new mask, a padded address or an unknown mask brings no such warning" with scenarios {
@@ -228,7 +220,7 @@ test "a new mask, a padded address or an unknown mask brings no such warning" wi
     After 2 changes: 3 queries, 0 duplicates, 2 of 2 required connections passing.
 
     """
-  expect_result(rows, CommandResult { exit_code: 1, stdout })
+  expect run_on(rows) == CommandResult { exit_code: 1, stdout }
 }
 
 test "a padded mask length is queried, and is unknown if octal changes it" with scenarios {
@@ -255,7 +247,7 @@ test "a padded mask length is queried, and is unknown if octal changes it" with 
     As written: 2 queries, 0 duplicates, 1 of 2 required connections passing.
 
     """
-  expect_result(rows, CommandResult { exit_code: 1, stdout })
+  expect run_on(rows) == CommandResult { exit_code: 1, stdout }
 }
 
 test "the thirteenth connection on a row is checked" with scenarios {
@@ -301,7 +293,7 @@ test "the thirteenth connection on a row is checked" with scenarios {
     After 1 change: 0 queries, 0 duplicates, 13 of 13 required connections passing.
 
     """
-  expect_result(rows, CommandResult { exit_code: 1, stdout })
+  expect run_on(rows) == CommandResult { exit_code: 1, stdout }
 }
 
 test "a device below an empty row is read" with scenarios {
@@ -326,7 +318,7 @@ test "a device below an empty row is read" with scenarios {
     After 1 change: 0 queries, 0 duplicates, 1 of 1 required connection passing.
 
     """
-  expect_result(rows, CommandResult { exit_code: 1, stdout })
+  expect run_on(rows) == CommandResult { exit_code: 1, stdout }
 }
 
 test "a device stays locked when its run is spelled another way" with scenarios {
@@ -341,25 +333,10 @@ test "a device stays locked when its run is spelled another way" with scenarios 
     After 1 change: 0 queries, 0 duplicates, 1 of 1 required connection passing.
 
     """
-  scenarios.run(main, autostart: false, () => {
-    write_file("tour.csv", header + "Node,2.0.0.5,24,Stage,yes,no,Rack\n")
-    write_file("house.csv", header + "Rack,10.0.0.1,24,STAGE,no,yes,\n")
-    expect run_command("tour.csv house.csv") == CommandResult { exit_code: 1, stdout }
-  })
-}
-
-// Runs the command on rig.csv, which has these rows, with the scans 0.txt, 1.txt and so on.
-fn expect_scanned(rows: Str, scans: [Str], expected: CommandResult) {
-  scenarios.run(main, autostart: false, () => {
-    write_file("rig.csv", header + rows)
-    var options = ""
-    for index, scan in scans {
-      write_file("{index}.txt", scan)
-      options.add("--scan {index}.txt ")
-    }
-
-    expect run_command("{options}rig.csv") == expected
-  })
+  touring = sheet("tour.csv", "Node,2.0.0.5,24,Stage,yes,no,Rack\n")
+  house = sheet("house.csv", "Rack,10.0.0.1,24,STAGE,no,yes,\n")
+  expect run_loadin("tour.csv house.csv", [touring, house])
+    == CommandResult { exit_code: 1, stdout }
 }
 
 table BadScan | text: Str                                         | message: Str {
@@ -377,14 +354,12 @@ test "a mistake in a scan exits with 2" with scenarios {
     """
   scan = each(BadScan.all)
   stderr = "loadin: 0.txt, {scan.message}\n"
-  expect_scanned(rows, [scan.text], CommandResult { exit_code: 2, stderr })
+  expect run_on(rows, [scan.text]) == CommandResult { exit_code: 2, stderr }
 }
 
 test "so does a scan that can't be read" with scenarios {
-  with_sheets(() => {
-    expect run_command("tour.csv good.csv --scan lost.txt")
-      == CommandResult { exit_code: 2, stderr: "loadin: lost.txt: no such file or folder\n" }
-  })
+  expect run_loadin("tour.csv good.csv --scan lost.txt", [tour, good])
+    == CommandResult { exit_code: 2, stderr: "loadin: lost.txt: no such file or folder\n" }
 }
 
 test "a scan that agrees with the sheets exits with 0, though it leaves out a run" with scenarios {
@@ -403,7 +378,7 @@ test "a scan that agrees with the sheets exits with 0, though it leaves out a ru
     As written: 0 queries, 0 duplicates, 1 of 1 required connection passing.
 
     """
-  expect_scanned(rows, scans, CommandResult { stdout })
+  expect run_on(rows, scans) == CommandResult { stdout }
 }
 
 test "a run on which nothing answered is scanned, and silence changes no verdict" with scenarios {
@@ -426,7 +401,7 @@ test "a run on which nothing answered is scanned, and silence changes no verdict
     As written: 0 queries, 0 duplicates, 1 of 1 required connection passing.
 
     """
-  expect_scanned(rows, scans, CommandResult { exit_code: 1, stdout })
+  expect run_on(rows, scans) == CommandResult { exit_code: 1, stdout }
 }
 
 test "a cable isn't asked for if an unlisted device would clash" with scenarios {
@@ -450,7 +425,7 @@ test "a cable isn't asked for if an unlisted device would clash" with scenarios 
     As written: 0 queries, 0 duplicates, 0 of 1 required connection passing.
 
     """
-  expect_scanned(rows, scans, CommandResult { exit_code: 1, stdout })
+  expect run_on(rows, scans) == CommandResult { exit_code: 1, stdout }
 }
 
 test "settled nodes can follow their console" with scenarios {
@@ -484,7 +459,7 @@ test "settled nodes can follow their console" with scenarios {
     After 3 changes: 0 queries, 0 duplicates, 3 of 3 required connections passing.
 
     """
-  expect_scanned(rows, scans, CommandResult { exit_code: 1, stdout })
+  expect run_on(rows, scans) == CommandResult { exit_code: 1, stdout }
 }
 
 test "nothing settles if the scan fits several ways equally" with scenarios {
@@ -521,7 +496,7 @@ test "nothing settles if the scan fits several ways equally" with scenarios {
     As written: 2 queries, 1 duplicate, 0 of 3 required connections passing.
 
     """
-  expect_scanned(rows, scans, CommandResult { exit_code: 1, stdout })
+  expect run_on(rows, scans) == CommandResult { exit_code: 1, stdout }
 }
 
 test "two untidy scans settle an address at its octal reading" with scenarios {
@@ -553,7 +528,7 @@ test "two untidy scans settle an address at its octal reading" with scenarios {
     After 1 change: 0 queries, 0 duplicates, 2 of 2 required connections passing.
 
     """
-  expect_scanned(rows, scans, CommandResult { exit_code: 1, stdout })
+  expect run_on(rows, scans) == CommandResult { exit_code: 1, stdout }
 }
 
 test "a new address avoids every scan, and a reading that was ruled out" with scenarios {
@@ -597,56 +572,48 @@ test "a new address avoids every scan, and a reading that was ruled out" with sc
     After 1 change: 3 queries, 0 duplicates, 1 of 1 required connection passing.
 
     """
-  expect_scanned(rows, scans, CommandResult { exit_code: 1, stdout })
+  expect run_on(rows, scans) == CommandResult { exit_code: 1, stdout }
 }
 
 test "the scan's sections come between the duplicates and the one-way pairs" with scenarios {
-  with_sheets(() => {
-    write_file("rental.csv", "{header}Hazer,10.0.1.2,8,stage,no,no,\n")
-    write_file("scan.txt", "run: stage\n10.0.1.2\n10.0.0.9\n")
-    expect run_command("tour.csv narrow.csv rental.csv --scan scan.txt").stdout.starts_with("""
-      Duplicates
-        10.0.1.2 on stage: Node, Hazer
+  rental = sheet("rental.csv", "Hazer,10.0.1.2,8,stage,no,no,\n")
+  scan: (Text, Text) = ("scan.txt", "run: stage\n10.0.1.2\n10.0.0.9\n")
+  arguments = "tour.csv narrow.csv rental.csv --scan scan.txt"
+  expect run_loadin(arguments, [tour, narrow, rental, scan]).stdout.starts_with("""
+    Duplicates
+      10.0.1.2 on stage: Node, Hazer
 
-      Not on the sheets: these addresses answered the scan
-        10.0.0.9 on stage
+    Not on the sheets: these addresses answered the scan
+      10.0.0.9 on stage
 
-      Didn't answer the scan
-        Desk on stage
+    Didn't answer the scan
+      Desk on stage
 
-      One-way pairs
-      """)
-  })
+    One-way pairs
+    """)
 }
 
 test "with scans too, the report and the exit code are what the model gives" with scenarios {
   mix = each(Mix.all)
-  scenarios.run(main, autostart: false, () => {
-    var rng = random.new(3)
-    for seed in 0..300 {
-      model = random_model(seed, 9, mix)
-      heard = random_pings(edit rng, model)
-      var scans: List<Text> = [heard.runs.map(run => "run: {run}\n").join(""), ""]
-      for (run, address) in heard.replies + heard.replies.first_items(2) {
-        scans[rng.below(2)].add("run: {run.upper_ascii()}\n{written_out(address)}\n")
-      }
-
-      write_file("rig.csv", header + printouts.rows_of(model).join(""))
-      for index, scan in scans { write_file("{index}.txt", scan) }
-      result = run_command("--scan 0.txt rig.csv --scan 1.txt")
-      is_clear = printouts.is_all_well(model) and printouts.agrees_with_scan(model, heard)
-      expect result.stderr == "" and result.exit_code == if is_clear { 0 } else { 1 }
-      printouts.expect_true_of_scan(model, heard, result.stdout)
+  var rng = random.new(3)
+  for seed in 0..300 {
+    model = random_model(seed, 9, mix)
+    heard = random_pings(edit rng, model)
+    var scans: List<Text> = [heard.runs.map(run => "run: {run}\n").join(""), ""]
+    for (run, address) in heard.replies + heard.replies.first_items(2) {
+      scans[rng.below(2)].add("run: {run.upper_ascii()}\n{written_out(address)}\n")
     }
-  })
-}
 
-fn expect_from_floor(rows: Str, expected: CommandResult) {
-  scenarios.run(main, autostart: false, () => {
-    write_file("rig.csv", header + rows)
-    expect run_command("--no-ladder rig.csv") == expected
-    expect run_command("rig.csv --no-ladder") == expected
-  })
+    rig = sheet("rig.csv", printouts.rows_of(model).join(""))
+    result = run_loadin("--scan 0.txt rig.csv --scan 1.txt", [
+      rig,
+      ("0.txt", scans[0]),
+      ("1.txt", scans[1]),
+    ])
+    is_clear = printouts.is_all_well(model) and printouts.agrees_with_scan(model, heard)
+    expect result.stderr == "" and result.exit_code == if is_clear { 0 } else { 1 }
+    printouts.expect_true_of_scan(model, heard, result.stdout)
+  }
 }
 
 test "a change up a ladder is left out only with --no-ladder" with scenarios {
@@ -683,13 +650,12 @@ test "a change up a ladder is left out only with --no-ladder" with scenarios {
     After 2 changes: 0 queries, 0 duplicates, 2 of 2 required connections passing.
 
     """
-  scenarios.run(main, autostart: false, () => {
-    write_file("tour.csv", header + rows)
-    write_file("house.csv", "{header}Rack,10.101.100.1,255.255.0.0,Stage,no,yes,\n")
-    expect run_command("--no-ladder tour.csv house.csv")
-      == CommandResult { exit_code: 1, stdout: from_floor }
-    expect run_command("tour.csv house.csv") == CommandResult { exit_code: 1, stdout: in_full }
-  })
+  touring = sheet("tour.csv", rows)
+  house = sheet("house.csv", "Rack,10.101.100.1,255.255.0.0,Stage,no,yes,\n")
+  expect run_loadin("--no-ladder tour.csv house.csv", [touring, house])
+    == CommandResult { exit_code: 1, stdout: from_floor }
+  expect run_loadin("tour.csv house.csv", [touring, house])
+    == CommandResult { exit_code: 1, stdout: in_full }
 }
 
 test "with no change left to list, there's no After line, and other endings stay" with scenarios {
@@ -716,7 +682,7 @@ test "with no change left to list, there's no After line, and other endings stay
     As written: 0 queries, 0 duplicates, 0 of 3 required connections passing.
 
     """
-  expect_from_floor(rows, CommandResult { exit_code: 1, stdout })
+  expect run_on(rows, is_floor_only: true) == CommandResult { exit_code: 1, stdout }
 }
 
 test "a duplicate may take a ladder" with scenarios {
@@ -740,7 +706,7 @@ test "a duplicate may take a ladder" with scenarios {
     As written: 0 queries, 1 duplicate, 0 of 1 required connection passing.
 
     """
-  expect_from_floor(rows, CommandResult { exit_code: 1, stdout })
+  expect run_on(rows, is_floor_only: true) == CommandResult { exit_code: 1, stdout }
 }
 
 test "nothing is checked first for an address that's left out" with scenarios {
@@ -771,7 +737,7 @@ test "nothing is checked first for an address that's left out" with scenarios {
     After 1 change: 1 query, 0 duplicates, 1 of 2 required connections passing.
 
     """
-  expect_from_floor(rows, CommandResult { exit_code: 1, stdout })
+  expect run_on(rows, is_floor_only: true) == CommandResult { exit_code: 1, stdout }
 }
 
 test "a rig with nothing wrong needs no ladder" with scenarios {
@@ -787,7 +753,7 @@ test "a rig with nothing wrong needs no ladder" with scenarios {
     As written: 0 queries, 0 duplicates, 1 of 1 required connection passing.
 
     """
-  expect_from_floor(rows, CommandResult { stdout })
+  expect run_on(rows, is_floor_only: true) == CommandResult { stdout }
 }
 
 test "a settled device may take a ladder, but not one whose readings both answered" with scenarios {
@@ -814,12 +780,8 @@ test "a settled device may take a ladder, but not one whose readings both answer
     As written: 2 queries, 0 duplicates, 0 of 2 required connections passing.
 
     """
-  scenarios.run(main, autostart: false, () => {
-    write_file("rig.csv", header + rows)
-    write_file("scan.txt", "run: Stage\n2.0.0.21\n2.0.0.24\n2.0.0.30\n10.101.100.1\n")
-    expect run_command("--scan scan.txt --no-ladder rig.csv")
-      == CommandResult { exit_code: 1, stdout }
-  })
+  scan = "run: Stage\n2.0.0.21\n2.0.0.24\n2.0.0.30\n10.101.100.1\n"
+  expect run_on(rows, [scan], is_floor_only: true) == CommandResult { exit_code: 1, stdout }
 }
 
 test "a console isn't moved away from a truss node that can't follow it" with scenarios {
@@ -850,44 +812,42 @@ test "a console isn't moved away from a truss node that can't follow it" with sc
     After 1 change: 0 queries, 0 duplicates, 2 of 3 required connections passing.
 
     """
-  expect_from_floor(rows, CommandResult { exit_code: 1, stdout })
+  expect run_on(rows, is_floor_only: true) == CommandResult { exit_code: 1, stdout }
 }
 
 test "--no-ladder is in the help, and takes no value" with scenarios {
-  with_sheets(() => {
-    expect run_command("--help").stdout.contains("  --no-ladder  leave out changes")
-    expect run_command("--no-ladder=yes tour.csv good.csv").exit_code == 2
-  })
+  expect run_loadin("--help", []).stdout.contains("  --no-ladder  leave out changes")
+  expect run_loadin("--no-ladder=yes tour.csv good.csv", [tour, good]).exit_code == 2
 }
 
 test "with --no-ladder, the report and the exit code are what the model gives" with scenarios {
   mix = each(Mix.all)
   is_scanned = each(false, true)
   options = if is_scanned { "--scan scan.txt " } else { "" }
-  scenarios.run(main, autostart: false, () => {
-    var rng = random.new(4), held_back = 0
-    for seed in 0..500 {
-      drawn = random_model(seed, 9, mix)
-      written = if seed < 250 { drawn } else { drawn.on_tour(edit rng) }
-      heard = random_pings(edit rng, written)
-      lines = heard.runs.map(run => "run: {run}\n")
-        + heard.replies.map(((run, address)) => "run: {run}\n{written_out(address)}\n")
-      write_file("rig.csv", header + printouts.rows_of(written).join(""))
-      write_file("locked.csv", header + printouts.rows_of(written.with_ladders_locked()).join(""))
-      write_file("scan.txt", lines.join(""))
+  var rng = random.new(4), held_back = 0
+  for seed in 0..500 {
+    drawn = random_model(seed, 9, mix)
+    written = if seed < 250 { drawn } else { drawn.on_tour(edit rng) }
+    heard = random_pings(edit rng, written)
+    lines = heard.runs.map(run => "run: {run}\n")
+      + heard.replies.map(((run, address)) => "run: {run}\n{written_out(address)}\n")
+    files: List<(Text, Text)> = [
+      sheet("rig.csv", printouts.rows_of(written).join("")),
+      sheet("locked.csv", printouts.rows_of(written.with_ladders_locked()).join("")),
+      ("scan.txt", lines.join("")),
+    ]
 
-      usual = run_command("{options}rig.csv")
-      when_locked = run_command("{options}locked.csv")
-      result = run_command("--no-ladder {options}rig.csv")
-      expect result.stderr == "" and result.exit_code == usual.exit_code
-      model = if is_scanned { settled(written, heard) } else { written }
-      printouts.expect_true_from_floor(model, usual.stdout, when_locked.stdout, result.stdout)
-      held_back += printouts.changes_in(usual.stdout)
-        .count(line => line.contains("(floor)") and not result.stdout.contains(line))
-    }
+    usual = run_loadin("{options}rig.csv", files)
+    when_locked = run_loadin("{options}locked.csv", files)
+    result = run_loadin("--no-ladder {options}rig.csv", files)
+    expect result.stderr == "" and result.exit_code == usual.exit_code
+    model = if is_scanned { settled(written, heard) } else { written }
+    printouts.expect_true_from_floor(model, usual.stdout, when_locked.stdout, result.stdout)
+    held_back += printouts.changes_in(usual.stdout)
+      .count(line => line.contains("(floor)") and not result.stdout.contains(line))
+  }
 
-    expect held_back > 40
-  })
+  expect held_back > 40
 }
 
 test "three runs that all need each other get two cables" with scenarios {
@@ -911,7 +871,7 @@ test "three runs that all need each other get two cables" with scenarios {
     As written: 0 queries, 0 duplicates, 0 of 3 required connections passing.
 
     """
-  expect_result(rows, CommandResult { exit_code: 1, stdout })
+  expect run_on(rows) == CommandResult { exit_code: 1, stdout }
 }
 
 test "no cable is asked for between runs that are joined through two others" with scenarios {
@@ -941,11 +901,11 @@ test "no cable is asked for between runs that are joined through two others" wit
     As written: 0 queries, 0 duplicates, 0 of 5 required connections passing.
 
     """
-  expect_result(rows, CommandResult { exit_code: 1, stdout })
+  expect run_on(rows) == CommandResult { exit_code: 1, stdout }
 }
 
 test "a needed name under a blank heading isn't lost" with scenarios {
-  sheet = """
+  text = """
     name,address,mask,run,ladder,locked,needs,
     Console,10.0.0.5,24,Stage,no,no,Rack,Node
     Node,2.0.0.1,24,Stage,no,no,,
@@ -953,11 +913,11 @@ test "a needed name under a blank heading isn't lost" with scenarios {
 
     """
   stderr = "loadin: rig.csv, line 2: column 8 has text in it, but no heading\n"
-  expect_from_sheet(sheet, CommandResult { exit_code: 2, stderr })
+  expect run_loadin("rig.csv", [("rig.csv", text)]) == CommandResult { exit_code: 2, stderr }
 }
 
 test "blank cells under blank headings are ignored, and so are notes" with scenarios {
-  sheet = "name,address,mask,run,ladder,locked,needs,notes,, \n"
+  text = "name,address,mask,run,ladder,locked,needs,notes,, \n"
     + "Console,10.0.0.5,24,Stage,no,no,Rack,Node, ,\n"
     + "Node,2.0.0.1,24,Stage,no,no,,spare,, \n"
     + "Rack,10.0.0.1,24,Stage,no,yes,,,,\n"
@@ -968,7 +928,7 @@ test "blank cells under blank headings are ignored, and so are notes" with scena
     As written: 0 queries, 0 duplicates, 1 of 1 required connection passing.
 
     """
-  expect_from_sheet(sheet, CommandResult { stdout })
+  expect run_loadin("rig.csv", [("rig.csv", text)]) == CommandResult { stdout }
 }
 
 test "of two clashes, the warning names the unlisted device's" with scenarios {
@@ -993,7 +953,7 @@ test "of two clashes, the warning names the unlisted device's" with scenarios {
     As written: 0 queries, 0 duplicates, 0 of 1 required connection passing.
 
     """
-  expect_scanned(rows, scans, CommandResult { exit_code: 1, stdout })
+  expect run_on(rows, scans) == CommandResult { exit_code: 1, stdout }
 }
 
 test "with no ladder, a device is sent to where its console stays" with scenarios {
@@ -1022,7 +982,7 @@ test "with no ladder, a device is sent to where its console stays" with scenario
     After 1 change: 0 queries, 0 duplicates, 2 of 3 required connections passing.
 
     """
-  expect_from_floor(rows, CommandResult { exit_code: 1, stdout })
+  expect run_on(rows, is_floor_only: true) == CommandResult { exit_code: 1, stdout }
 }
 
 // The report begins with the forty connections that pass, and goes on with `rest`.
@@ -1037,7 +997,7 @@ fn expect_with_forty_nodes(more_rows: Str, rest: Str) {
   nodes = List.filled_by(40, at => "Node {at + 1},2.1.0.{at + 1},24,Stage,yes,no,Console\n")
   passing = List.filled_by(40, at => "  Node {at + 1} and Console\n")
   stdout = "Connections that pass\n{passing.join("")}\n{rest}"
-  expect_result(floor + nodes.join("") + more_rows, CommandResult { exit_code: 1, stdout })
+  expect run_on(floor + nodes.join("") + more_rows) == CommandResult { exit_code: 1, stdout }
 }
 
 test "forty working nodes are left alone where two changes on the floor will do" with scenarios {

@@ -1,6 +1,4 @@
-import ./fixtures { device }
-
-const header = "name,address,mask,run,ladder,locked,needs\n"
+import ./fixtures { device, header }
 
 fn load_text(text: Str) -> Rig { load([TextFile { name: "tour.csv", text }]) }
 
