@@ -21,7 +21,7 @@ test "a new address keeps its last number if it can, and takes the anchor's mask
   expect fitted(["2.0.0.20/8", "10.101.1.10/0"]) == "10.101.1.20/8"
 }
 
-test "it suits other peers too" {
+test "a new address suits the device's other peers too" {
   expect fitted(["2.0.0.20/8", "10.1.1.1/16 locked", "10.1.7.1/24 locked"]) == "10.1.7.20/16"
 }
 

@@ -150,4 +150,6 @@ test "every device, lock and connection is read as it was written" {
   for seed in 0..300 { expect_read_back(seed, seed % 40, 1 + seed % 7) }
 }
 
-test "and so they are on one long sheet, or on many" { expect_read_back(0, 3000, each(1, 200)) }
+test "3,000 devices are read as they were written, from one sheet or from many" {
+  expect_read_back(0, 3000, each(1, 200))
+}

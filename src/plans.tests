@@ -28,7 +28,7 @@ test "a working connection can't be broken" {
   expect is_safe(pair, [(0, 1)], ["2.0.0.1/8", "2.0.0.2/8"])
 }
 
-test "nor can one that may be working" {
+test "a connection that may be working can't be broken" {
   peer = each("010.0.0.2/8", "DHCP/8", "10.0.0.2/")
   expect not is_safe(["8.0.0.1/16", peer], [(0, 1)], ["10.0.0.1/16", ""])
   expect is_safe(["8.0.0.1/16", peer], [(0, 1)], ["8.0.0.1/8", ""])
@@ -42,7 +42,7 @@ test "an address can't be given out twice" {
   expect not is_safe(["10.0.0.1/8", "10.0.0.2/8"], [], ["10.0.0.2/8", "10.0.0.3/8"])
 }
 
-test "nor can one that answered a scan, on any run" {
+test "an address that answered a scan can't be given out, on any run" {
   listed = rig_of(["10.0.0.1/8", "10.0.0.2/8 @pit"], [])
   rig = Rig { ..listed, scan: scan_of(listed, ["10.0.0.1", each("", "run: pit"), "10.0.0.8"]) }
   expect Plan.checked(rig, [setting_of("10.0.0.8/8"), none]) is none
@@ -60,7 +60,7 @@ test "with no ladder, only a device on the floor can be changed" {
   expect not is_safe_from_floor(pair, [(0, 1)], [each("10.0.0.3/16", ""), "10.0.0.2/16"])
 }
 
-test "and not if that would cut off a device up a ladder" {
+test "a change on the floor can't cut off a device up a ladder" {
   pair = ["2.0.0.1/8", "2.0.0.2/8 ladder"]
   expect not is_safe_from_floor(pair, [each((0, 1), (1, 0))], ["10.0.0.1/8", ""])
 

@@ -11,7 +11,7 @@ test "padding that octal changes gives two readings" {
   expect reading.is_known() and reading.only() is none
 }
 
-test "padding that octal leaves alone, or can't read, gives one" {
+test "padding that octal leaves alone, or can't read, gives one reading" {
   expect Reading.of("192.168.001.000") == :padded(0xc0a8_0100, 0xc0a8_0100)
   expect Reading.of("192.168.001.000").only() == 0xc0a8_0100
   expect Reading.of("10.0.0.089") == :padded(0x0a00_0059, none)
@@ -41,7 +41,7 @@ expect Reading.of("010.005") == :annotated([0x0a00_0005, 0x0800_0005])
 // A number that's beside an address, or a part of one, doesn't make another.
 expect Reading.of("eth0 192.168.  1.  5/24") == :annotated([0xc0a8_0105])
 
-test "anything else is unreadable" {
+test "text with no address in it is unreadable" {
   written = each("", "DHCP", "10.0.0.256", "10..0.1", "1O.0.0.1", "::1")
   expect Reading.of(written) == :unreadable
 }
@@ -66,7 +66,7 @@ test "an address that a person can read is kept, however it's padded, spaced or 
   expect reading.is_known() == ["10.101.7.25", "010.101.007.025"].has(written)
 }
 
-test "so is one that's shortened or hexadecimal" {
+test "a shortened or hexadecimal address is kept, however it's labeled" {
   address = each("10.5", "10.0.5", "010.005", "0xa.0.0.5")
   reading = Reading.of(each("", "IP ", "(") + address + each("", "/24", ":6454", " (old)", "."))
   expect reading.may_be(0x0a00_0005) and not reading.is_known()

@@ -98,7 +98,7 @@ test "what the changes don't mend is listed, with what to do" {
   expect text.contains("Left to sort out\n  d0 and d1: {leftover.remedy}.\n\n")
 }
 
-test "so is a duplicate between locked devices" {
+test "a duplicate between locked devices is left to sort out" {
   text = report_on(rig_of(["10.0.0.1/8 locked", "10.0.0.1/8 locked"], [(0, 1)])).text()
   expect text.contains("""
     Left to sort out
@@ -180,7 +180,7 @@ test "a crew that lays the cables line by line makes no loop, and is never left 
   expect spared > 100
 }
 
-test "other connections aren't blamed where there are none" {
+test "a pair with no room in either subnet is told just that no safe change was found" {
   text = report_on(rig_of(["10.0.0.1/32", "2.0.0.2/32"], [(0, 1)])).text()
   expect text.contains("  d0 and d1: no safe change was found, though there may be one.\n")
 }
@@ -288,7 +288,7 @@ test "a ladder is offered only with --no-ladder, for a device that isn't locked"
   expect report_on(locked, is_floor_only: true).text().contains(no_change)
 }
 
-test "or where the usual list makes the connection pass, which a duplicate would stop" {
+test "a ladder is offered for a connection on the floor only if the usual list makes it pass" {
   devices = ["10.0.0.1/8 locked", "2.0.0.2/8", "2.0.0.3/8 ladder", "10.0.0.1/8 locked"]
   expect report_on(rig_of(devices[..3], [(0, 1), (1, 2)]), is_floor_only: true)
     .text()

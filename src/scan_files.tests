@@ -43,7 +43,7 @@ test "a run's name doesn't carry over to the next file" {
     == "1.txt, line 2: no run is named above this address"
 }
 
-test "any other line is refused, whether or not a run is named" {
+test "a line that's neither a run nor a plain address is refused, below a run or not" {
   line = each(
     "10.0.0.001",
     "10.0.0.010",

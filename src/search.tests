@@ -42,7 +42,7 @@ test "a working connection isn't given up, even to gain two" {
   ]).is_empty()
 }
 
-test "nor is one that may be working" {
+test "a connection that may be working isn't given up to gain another" {
   doubtful = each("010.0.0.2/8", "DHCP/8")
   expect changes_for_star(["8.0.0.1/8", doubtful, "2.0.0.3/8 locked"]).is_empty()
 }

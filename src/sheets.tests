@@ -41,7 +41,7 @@ test "a doubtful address or mask isn't a mistake" {
   expect load_text(header + "Desk,DHCP,,stage,no,no,\n").devices == [device("DHCP/", "Desk")]
 }
 
-test "a mistake in the header" {
+test "a header with a column missing or repeated is refused" {
   expect mistake_in("") == "tour.csv, line 1: there's no name column"
   expect mistake_in(header.replace("needs", "need")) == "tour.csv, line 1: there's no needs column"
 
@@ -190,16 +190,16 @@ test "a run with no letter or digit isn't known" {
   expect_unknown(with_unseen_edges(each(copy mark, "{mark} {mark}", "-{mark}")))
 }
 
-test "nor is one with a question mark anywhere in it" {
+test "a run with a question mark anywhere in it isn't known" {
   expect_unknown(each("", "Stage", "LX 1 (", "舞台") + "?" + each("", "?", " or pit", "2"))
 }
 
-test "nor is TBD, TBC or unknown, however it's typed" {
+test "a run of TBD, TBC or unknown isn't known, however it's typed" {
   word = each("TBD", "tbd", "Tb\u{ad}D", "TBC", "tbc", "tBc", "unknown", "Unknown", "UNKNOWN")
   expect_unknown(with_unseen_edges(word))
 }
 
-test "any other text names a real run" {
+test "a run may be named in any script, or by words that only resemble TBD" {
   name = each(
     "a",
     "7",

@@ -22,7 +22,7 @@ test "a wide mask sees a device whose narrow mask doesn't see it" {
 
 test "masks needn't match" { expect see_each_other(at("10.0.0.1", 8), at("10.0.0.2", 24)) }
 
-test "a subnet's edges" {
+test "a device sees its subnet's first and last hosts, and nothing beyond them" {
   console = at("10.0.0.70", 26)
   expect console.sees(ip(each("10.0.0.65", "10.0.0.126")))
   expect not console.sees(ip(each("10.0.0.63", "10.0.0.64", "10.0.0.127", "10.0.0.128")))

@@ -20,7 +20,7 @@ test "the report and the exit code are what the model gives" with scenarios {
   }
 }
 
-test "with scans too, the report and the exit code are what the model gives" with scenarios {
+test "with scans, the report and the exit code are what the model gives" with scenarios {
   mix = each(Mix.all)
   var rng = random.new(3)
   for seed in 0..300 {

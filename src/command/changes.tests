@@ -9,7 +9,7 @@ test "an address that's written with its mask isn't given to another device" wit
   expect run_on(rows).stdout.contains("change the address from 2.0.0.5 to 10.0.0.6.\n")
 }
 
-test "nor is one that's spaced out, or that touches a word" with scenarios {
+test "an address that's spaced out or touches a word isn't given out" with scenarios {
   address = each("10.  0.  0.  5", "IP10.0.0.5", "\"10,0,0,5\"", "10.5/24", "010.005")
   rows = "Rack,{address},24,stage,no,yes,Node\n"
     + "Node,10.0.0.1,24,stage,no,yes,\n"
@@ -55,7 +55,7 @@ test "a new address comes with the devices on its run that could already have it
   expect run_on(rows) == CommandResult { exit_code: 1, stdout }
 }
 
-test "a new mask, a padded address or an unknown mask brings no such warning" with scenarios {
+test "nothing is checked first for a new mask, a padded address or an unknown mask" with scenarios {
   rows = """
     Console,10.0.1.5,24,Stage,no,no,Rack
     Rack,10.0.0.1,16,Stage,no,yes,
@@ -122,7 +122,7 @@ test "forty working nodes are left alone where two changes on the floor will do"
   expect_with_forty_nodes("", rest)
 }
 
-test "and one device that does need a climb doesn't bring them back" with scenarios {
+test "forty working nodes are left alone though another device needs a climb" with scenarios {
   rest = """
     One-way pairs
       Rack (2.0.0.248/24) sees Spot (2.0.0.50/28), which doesn't see it back.

@@ -20,7 +20,7 @@ test "a mistake in a scan exits with 2" with scenarios {
   expect run_on(rows, [scan.text]) == CommandResult { exit_code: 2, stderr }
 }
 
-test "so does a scan that can't be read" with scenarios {
+test "a scan that can't be read exits with 2" with scenarios {
   expect run_loadin("tour.csv good.csv --scan lost.txt", [tour, good])
     == CommandResult { exit_code: 2, stderr: "loadin: lost.txt: no such file or folder\n" }
 }
