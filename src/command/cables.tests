@@ -130,3 +130,67 @@ test "of two clashes, the warning names the unlisted device's" with scenarios {
     """
   expect run_on(rows, scans) == CommandResult { exit_code: 1, stdout }
 }
+
+test "a cable's clash is found behind three other duplicates" with scenarios {
+  rows = """
+    Rack 1,10.0.0.1,24,Stage,no,yes,
+    Rack 2,10.0.0.1,24,Stage,no,yes,
+    Relay 1,10.0.0.2,24,Stage,no,yes,
+    Relay 2,10.0.0.2,24,Stage,no,yes,
+    Panel 1,10.0.0.3,24,Stage,no,yes,
+    Panel 2,10.0.0.3,24,Stage,no,yes,
+    Console,10.0.0.5,24,Stage,no,no,Balcony node
+    Balcony node,10.0.0.60,24,FOH,yes,yes,
+    House desk,10.0.0.5,24,FOH,no,yes,
+
+    """
+  stdout = """
+    Duplicates
+      10.0.0.1 on Stage: Rack 1, Rack 2
+      10.0.0.2 on Stage: Relay 1, Relay 2
+      10.0.0.3 on Stage: Panel 1, Panel 2
+
+    Connections that fail
+      Console and Balcony node are on separate cable runs, Stage and FOH.
+
+    Left to sort out
+      10.0.0.1 on Stage: Rack 1, Rack 2: each is locked, so ask the house.
+      10.0.0.2 on Stage: Relay 1, Relay 2: each is locked, so ask the house.
+      10.0.0.3 on Stage: Panel 1, Panel 2: each is locked, so ask the house.
+      Console and Balcony node: don't join Stage and FOH yet, since Console on Stage and House desk on FOH could clash at 10.0.0.5. Give the runs that you'd join one name, and check again.
+
+    As written: 0 queries, 3 duplicates, 0 of 1 required connection passing.
+
+    """
+  expect run_on(rows) == CommandResult { exit_code: 1, stdout }
+}
+
+test "a cable is asked for if an unlisted device clashes only until the changes" with scenarios {
+  rows = """
+    Console,2.0.0.5,24,Stage,no,no,Rack
+    Rack,10.0.0.1,24,Stage,no,yes,Balcony node
+    Balcony node,10.0.0.60,24,FOH,yes,yes,
+
+    """
+  scans = ["run: Stage\n2.0.0.5\n10.0.0.1\nrun: FOH\n2.0.0.5\n10.0.0.60\n"]
+  stdout = """
+    Not on the sheets: these addresses answered the scan
+      2.0.0.5 on FOH
+
+    Connections that fail
+      Console (2.0.0.5/24) and Rack (10.0.0.1/24) don't see each other.
+      Rack and Balcony node are on separate cable runs, Stage and FOH.
+
+    Suggested changes: make all of them, since some work only together
+      Console (floor): change the address from 2.0.0.5 to 10.0.0.5.
+
+    Left to sort out
+      Rack and Balcony node: they need a cable between Stage and FOH.
+
+    Scan: 0 settled, 1 not on the sheets, 0 silent.
+    As written: 0 queries, 0 duplicates, 0 of 2 required connections passing.
+    After 1 change: 0 queries, 0 duplicates, 1 of 2 required connections passing.
+
+    """
+  expect run_on(rows, scans) == CommandResult { exit_code: 1, stdout }
+}

@@ -17,6 +17,32 @@ test "an address that's spaced out or touches a word isn't given out" with scena
   expect run_on(rows).stdout.contains("change the address from 2.0.0.5 to 10.0.0.6.\n")
 }
 
+test "a last number that's taken gives way to the next free one, going round" with scenarios {
+  rows = """
+    Rack 1,10.0.0.1,24,Stage,no,yes,Hazer;Fan
+    Rack 2,10.0.0.63,24,Stage,no,yes,
+    Rack 3,10.0.0.64,24,Stage,no,yes,
+    Router,10.0.0.254,24,Stage,no,yes,
+    Hazer,2.0.0.63,24,Stage,no,no,
+    Fan,2.0.0.254,24,Stage,no,no,
+
+    """
+  stdout = """
+    Connections that fail
+      Rack 1 (10.0.0.1/24) and Hazer (2.0.0.63/24) don't see each other.
+      Rack 1 (10.0.0.1/24) and Fan (2.0.0.254/24) don't see each other.
+
+    Suggested changes: make all of them, since some work only together
+      Hazer (floor): change the address from 2.0.0.63 to 10.0.0.65.
+      Fan (floor): change the address from 2.0.0.254 to 10.0.0.2.
+
+    As written: 0 queries, 0 duplicates, 0 of 2 required connections passing.
+    After 2 changes: 0 queries, 0 duplicates, 2 of 2 required connections passing.
+
+    """
+  expect run_on(rows) == CommandResult { exit_code: 1, stdout }
+}
+
 test "a new address comes with the devices on its run that could already have it" with scenarios {
   rows = """
     Console,2.0.0.5,255.0.0.0,Stage,no,no,Rack

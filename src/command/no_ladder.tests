@@ -65,6 +65,62 @@ test "a change up a ladder is left out only with --no-ladder" with scenarios {
     == CommandResult { exit_code: 1, stdout: in_full }
 }
 
+test "one climb beats six changes on the floor, unless there's no ladder" with scenarios {
+  rows = """
+    Console,2.0.0.1,8,Stage,no,no,Truss node
+    Truss node,10.0.0.9,8,Stage,yes,no,
+    Node 2,2.0.0.2,8,Stage,no,no,Console
+    Node 3,2.0.0.3,8,Stage,no,no,Console
+    Node 4,2.0.0.4,8,Stage,no,no,Console
+    Node 5,2.0.0.5,8,Stage,no,no,Console
+    Node 6,2.0.0.6,8,Stage,no,no,Console
+
+    """
+  usual = """
+    Connections that pass
+      Node 2 and Console
+      Node 3 and Console
+      Node 4 and Console
+      Node 5 and Console
+      Node 6 and Console
+
+    Connections that fail
+      Console (2.0.0.1/8) and Truss node (10.0.0.9/8) don't see each other.
+
+    Suggested changes: make all of them, since some work only together
+      Truss node (ladder): change the address from 10.0.0.9 to 2.0.0.9.
+
+    As written: 0 queries, 0 duplicates, 5 of 6 required connections passing.
+    After 1 change: 0 queries, 0 duplicates, 6 of 6 required connections passing.
+
+    """
+  from_floor = """
+    Connections that pass
+      Node 2 and Console
+      Node 3 and Console
+      Node 4 and Console
+      Node 5 and Console
+      Node 6 and Console
+
+    Connections that fail
+      Console (2.0.0.1/8) and Truss node (10.0.0.9/8) don't see each other.
+
+    Suggested changes: make all of them, since some work only together
+      Console (floor): change the address from 2.0.0.1 to 10.0.0.1.
+      Node 2 (floor): change the address from 2.0.0.2 to 10.0.0.2.
+      Node 3 (floor): change the address from 2.0.0.3 to 10.0.0.3.
+      Node 4 (floor): change the address from 2.0.0.4 to 10.0.0.4.
+      Node 5 (floor): change the address from 2.0.0.5 to 10.0.0.5.
+      Node 6 (floor): change the address from 2.0.0.6 to 10.0.0.6.
+
+    As written: 0 queries, 0 duplicates, 5 of 6 required connections passing.
+    After 6 changes: 0 queries, 0 duplicates, 6 of 6 required connections passing.
+
+    """
+  expect run_on(rows) == CommandResult { exit_code: 1, stdout: usual }
+  expect run_on(rows, is_floor_only: true) == CommandResult { exit_code: 1, stdout: from_floor }
+}
+
 test "with no change left to list, there's no After line, and other endings stay" with scenarios {
   rows = """
     Rack,10.101.100.1,255.255.0.0,Stage,no,yes,
@@ -233,4 +289,32 @@ test "a settled device may take a ladder, but not one whose readings both answer
     """
   scan = "run: Stage\n2.0.0.21\n2.0.0.24\n2.0.0.30\n10.101.100.1\n"
   expect run_on(rows, [scan], is_floor_only: true) == CommandResult { exit_code: 1, stdout }
+}
+
+test "no ladder is offered for a connection that a duplicate would still stop" with scenarios {
+  rows = """
+    Rack,10.0.0.1,8,Stage,no,yes,Console
+    Console,2.0.0.2,8,Stage,no,no,Node
+    Node,2.0.0.3,8,Stage,yes,no,
+    Spare rack,10.0.0.1,8,Stage,no,yes,
+
+    """
+  stdout = """
+    Connections that pass
+      Console and Node
+
+    Duplicates
+      10.0.0.1 on Stage: Rack, Spare rack
+
+    Connections that fail
+      Rack (10.0.0.1/8) and Console (2.0.0.2/8) don't see each other.
+
+    Left to sort out
+      10.0.0.1 on Stage: Rack, Spare rack: each is locked, so ask the house.
+      Rack and Console: no safe change was found, though there may be one.
+
+    As written: 0 queries, 1 duplicate, 1 of 2 required connections passing.
+
+    """
+  expect run_on(rows, is_floor_only: true) == CommandResult { exit_code: 1, stdout }
 }

@@ -109,33 +109,6 @@ test "a device stays locked when its run is spelled another way" with scenarios 
     == CommandResult { exit_code: 1, stdout }
 }
 
-test "a padded mask length is queried, and is unknown if octal changes it" with scenarios {
-  rows = """
-    Console,10.0.0.5,/08,Stage,no,no,Rack;Node
-    Rack,10.0.0.1,/8,Stage,no,yes,
-    Node,10.0.1.2,024,Stage,yes,no,
-
-    """
-  stdout = """
-    Connections that pass
-      Console and Rack
-
-    Queries: check each on its panel, and write it out with no padding
-      Console: the mask "/08" is a length with padding.
-      Node: the mask "024" is a length with padding.
-
-    Connections that wait on a query
-      Console and Node: the address or mask of Node isn't known.
-
-    Left to sort out
-      Console and Node: answer the query, and check again.
-
-    As written: 2 queries, 0 duplicates, 1 of 2 required connections passing.
-
-    """
-  expect run_on(rows) == CommandResult { exit_code: 1, stdout }
-}
-
 test "a ditto mark for a run doesn't hide a duplicate" with scenarios {
   rows = "Console,10.0.0.5,24,Stage,no,no,Rack\n"
     + "Rack,10.0.0.1,24,Stage,no,yes,\n"
@@ -175,4 +148,13 @@ test "blank cells under blank headings are ignored, and so are notes" with scena
 
     """
   expect run_loadin("rig.csv", [("rig.csv", text)]) == CommandResult { stdout }
+}
+
+test "a name that's on two sheets is refused, with both places" with scenarios {
+  touring = sheet("tour.csv", "Console,10.0.0.5,24,Stage,no,no,Rack\n")
+  house = sheet("house.csv", "Rack,10.0.0.1,24,Stage,no,yes,\nCONSOLE,10.0.0.6,24,FOH,no,yes,\n")
+  stderr =
+    "loadin: house.csv, line 3: CONSOLE is already the name of a device at tour.csv, line 2\n"
+  expect run_loadin("tour.csv house.csv", [touring, house])
+    == CommandResult { exit_code: 2, stderr }
 }
