@@ -295,7 +295,7 @@ fn connections(rig: Rig, verdicts: [Verdict], heading: Heading) -> Section {
   Section { heading, lines }
 }
 
-fn names_of(rig: Rig, link: Link) -> Text {
+pub fn names_of(rig: Rig, link: Link) -> Text {
   "{rig.devices[link.first].name} and {rig.devices[link.second].name}"
 }
 
@@ -445,7 +445,7 @@ fn describe_leftovers(plan: Plan, verdicts: [Verdict]) -> List<Text> {
   lines
 }
 
-fn cable_advice(rig: Rig, cabled: Cabled, link: Link) -> Text {
+pub fn cable_advice(rig: Rig, cabled: Cabled, link: Link) -> Text {
   runs = "{rig.devices[link.first].run} and {rig.devices[link.second].run}"
 
   // This comes first, since giving the runs one name would drop that device from the report.

@@ -1,4 +1,5 @@
-// Compares settling with a plain model, which is written from the ticket and tries every way.
+// Compares settling with a plain model, which tries every way of reading the padded addresses, as
+// the rule under "Scans" in README.md is worded.
 import random
 import ./model { Mask, Model, Spelling, Unit, plain_spelling }
 import ./rig { Rig }

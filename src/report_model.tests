@@ -1,7 +1,7 @@
 // Reads a printed report as a crew would, and holds each part of it against the model. It uses none
 // of the program's code. The model has at most ten units, so no name is part of another.
 import ./model { Mask, Model, Unit, ones, plain_spelling, written_out }
-import ./pings { Pings, settled }
+import ./settling_model { Pings, settled }
 
 fn name_of(index: Size) -> Text { "Unit{index}" }
 
