@@ -26,7 +26,7 @@ fn random_rig_on_four_runs(seed: Int) -> Rig {
     if index > 0 and rng.below(3) > 0 { links.push((index, rng.below(index))) }
   }
 
-  rig_of(rows.map(row => row[..]), links)
+  rig_of(rows, links)
 }
 
 // How many pairs of devices may clash.

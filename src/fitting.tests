@@ -1,13 +1,8 @@
 import random
-import ./fixtures { rig_of }
-
-// A draft in which the first device needs each of the others.
-fn star(devices: [Str]) -> Draft {
-  Draft(rig_of(devices, List.filled_by(devices.size - 1, index => (0, index + 1))))
-}
+import ./fixtures { rig_of, star_of }
 
 fn shown(setting: Setting?) -> Text { setting.map(found => "{found}") else "none" }
-fn fitted(devices: [Str]) -> Text { shown(fit_to(star(devices), 0, 1)) }
+fn fitted(devices: [Str]) -> Text { shown(fit_to(Draft(star_of(devices)), 0, 1)) }
 
 test "only the mask changes, if that's enough" {
   expect fitted(["10.101.50.20/24", "10.101.1.10/16"]) == "10.101.50.20/16"
@@ -34,16 +29,16 @@ test "there's no fit to a subnet that's full, unusable or unknown" {
   expect fitted(["2.0.0.20/8", each("0.0.0.0/8", "10.0.0.1/32", "DHCP/8")]) == "none"
 }
 
-expect shown(widen_to(star(["10.1.0.1/24", "10.1.9.1/24"]), 0, 1)) == "10.1.0.1/16"
-expect shown(widen_to(star(["10.1.0.1/24", "11.1.0.1/24"]), 0, 1)) == "none"
+expect shown(widen_to(Draft(star_of(["10.1.0.1/24", "10.1.9.1/24"])), 0, 1)) == "10.1.0.1/16"
+expect shown(widen_to(Draft(star_of(["10.1.0.1/24", "11.1.0.1/24"])), 0, 1)) == "none"
 
 test "a renumbered device stays within its narrowest peer's subnet" {
-  expect shown(renumber(star(["10.0.0.254/8", "10.0.0.1/24"]), 0)) == "10.0.0.2/8"
+  expect shown(renumber(Draft(star_of(["10.0.0.254/8", "10.0.0.1/24"])), 0)) == "10.0.0.2/8"
 }
 
 test "a renumbered device leaves a full subnet, or a reserved address" {
-  expect shown(renumber(star(["10.0.0.2/30", "10.0.0.1/8"]), 0)) == "10.0.0.3/24"
-  expect shown(renumber(star(["10.0.0.255/24", "10.0.0.1/24"]), 0)) == "10.0.0.2/24"
+  expect shown(renumber(Draft(star_of(["10.0.0.2/30", "10.0.0.1/8"])), 0)) == "10.0.0.3/24"
+  expect shown(renumber(Draft(star_of(["10.0.0.255/24", "10.0.0.1/24"])), 0)) == "10.0.0.2/24"
 }
 
 test "in a crowded subnet, the next free address is found, going round at the end" {
@@ -54,7 +49,7 @@ test "in a crowded subnet, the next free address is found, going round at the en
     odds = 2.pow(rng.below(10))
     hosts = List.filled_by(512, host => host).filter(_ => rng.below(odds) > 0)
     rows = hosts.map(host => "10.0.{host / 256}.{host % 256}/8")
-    draft = Draft(rig_of(rows.map(row => row[..]), []))
+    draft = Draft(rig_of(rows, []))
     taken = Set.of(hosts + [0, 255, 256, size - 1])
     for own in 0..256 {
       free =

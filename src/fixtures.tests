@@ -21,12 +21,17 @@ pub fn device(text: Str, name: Str = "device") -> Device {
   }
 }
 
-// The devices are named by their positions, as d0, d1 and so on.
-pub fn rig_of(devices: [Str], links: [(Size, Size)]) -> Rig {
+// The devices are named by their positions, as d0, d1 and so on. Each may be a Str or a Text.
+pub fn rig_of<T: Shown>(devices: [T], links: [(Size, Size)]) -> Rig {
   Rig {
-    devices: List.filled_by(devices.size, index => device(devices[index], "d{index}")),
+    devices: List.filled_by(devices.size, index => device("{devices[index]}", "d{index}")),
     links: links.map(((first, second)) => Link { first, second }),
   }
+}
+
+// A rig in which the first device needs each of the others.
+pub fn star_of(devices: [Str]) -> Rig {
+  rig_of(devices, List.filled_by(devices.size - 1, index => (0, index + 1)))
 }
 
 // The lines of a scan file, which follow "run: stage".

@@ -62,7 +62,7 @@ test "a panel that pads both its address and its mask gets both queries" {
 test "every duplicate is printed, with every holder" {
   pairs = List.filled_by(100, index => "10.0.0.{index / 2 + 1}/8 locked")
   factory_set = List.filled(50, copy "2.0.0.1/8 locked")
-  text = report_on(rig_of((pairs + factory_set).map(row => row[..]), [])).text()
+  text = report_on(rig_of(pairs + factory_set, [])).text()
 
   lines = List.filled_by(50, pair => "  10.0.0.{pair + 1} on stage: d{pair * 2}, d{pair * 2 + 1}\n")
   holders = List.filled_by(50, index => "d{100 + index}").join(", ")
