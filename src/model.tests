@@ -327,12 +327,15 @@ test "the outlook after the changes is what the model gives" {
   }
 }
 
-// Connections on one run that aren't two-way, and devices that clash with an earlier one.
-fn Model.problems(self, world: [Actual]) -> Int {
-  var count =
-    @needs.count(((a, b)) => @units[a].run == @units[b].run and not @is_two_way(world, a, b))
-  for a in 0..world.size {
-    if List.filled_by(a, b => b).any(b => @clashes(world, a, b)) { count += 1 }
+// As NOTES.md defines them: connections on one run that aren't sure to be two-way, and devices that
+// are sure to clash with an earlier one.
+fn Model.problems(self, worlds: [List<Actual>]) -> Int {
+  var count = @needs.count(((a, b)) => {
+    @units[a].run == @units[b].run and not worlds.all(world => @is_two_way(world, a, b))
+  })
+
+  for a in 0..@units.size {
+    if any b in 0..a { worlds.all(world => @clashes(world, a, b)) } { count += 1 }
   }
 
   count
@@ -340,6 +343,20 @@ fn Model.problems(self, world: [Actual]) -> Int {
 
 fn Unit.effort(self) -> Int {
   if @needs_ladder { 5 } else { 1 }
+}
+
+// The order of preference in NOTES.md: the problems that are left, the effort, and the typing.
+fn Model.cost_of(self, plan: Plan) -> (Int, Int, Int) {
+  before = @worlds()
+  worlds = before.map(world => with_changes(world, plan))
+  var effort = 0, typing = 0
+  for a, unit in @units {
+    if plan.changes[a] is not none { effort += unit.effort() }
+    if worlds[0][a].address != before[0][a].address { typing += 2 }
+    if worlds[0][a].prefix != before[0][a].prefix { typing += 1 }
+  }
+
+  (@problems(worlds), effort, typing)
 }
 
 // The least effort of any change to just one device that leaves no problem.
@@ -357,7 +374,7 @@ fn Model.best_single_change(self, world: [Actual]) -> Int? {
       for prefix in [8, 16, 24, world[index].prefix] {
         var changed = copy world
         changed[index] = Actual { address, prefix }
-        if @problems(changed) == 0 { efforts.push(unit.effort()) }
+        if @problems([changed]) == 0 { efforts.push(unit.effort()) }
       }
     }
   }
@@ -371,36 +388,12 @@ test "if one change would mend everything, the plan does too, for no more effort
     model = random_model(seed, 5, :usual)
     [world] = model.worlds() else continue
     best = model.best_single_change(world) else continue
-    plan = search.suggest(model.rig())
-    var effort = 0
-    for index, unit in model.units {
-      if plan.changes[index] is not none { effort += unit.effort() }
-    }
-
-    expect model.problems(with_changes(world, plan)) == 0 and effort <= best
+    (problems, effort, _) = model.cost_of(search.suggest(model.rig()))
+    expect problems == 0 and effort <= best
     tried += 1
   }
 
   expect tried > 500
-}
-
-// The order of preference in NOTES.md: the problems that are left, the effort, and the typing.
-fn Model.cost_of(self, plan: Plan) -> (Int, Int, Int) {
-  before = @worlds()
-  worlds = before.map(world => with_changes(world, plan))
-  var problems = @needs.count(((a, b)) => not worlds.all(world => @is_two_way(world, a, b)))
-  var effort = 0, typing = 0
-  for a, unit in @units {
-    if List.filled_by(a, b => b).any(b => worlds.all(world => @clashes(world, a, b))) {
-      problems += 1
-    }
-
-    if plan.changes[a] is not none { effort += unit.effort() }
-    if worlds[0][a].address != before[0][a].address { typing += 2 }
-    if worlds[0][a].prefix != before[0][a].prefix { typing += 1 }
-  }
-
-  (problems, effort, typing)
 }
 
 test "the usual list is never worse than the one from the floor" {
