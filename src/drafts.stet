@@ -2,7 +2,7 @@
 import ./address_sets { AddressSet }
 import ./plans { may_change, survives }
 import ./rig { Rig }
-import ./subnets { Prefix, Setting, see_each_other }
+import ./subnets { Setting, see_each_other }
 
 // One change up a ladder is as much effort as this many on the floor.
 pub const ladder_effort = 5
@@ -36,17 +36,6 @@ type Node {
 
 // The devices that certainly share one address on the sheets, and how many of them still have it.
 type Duplicate { holders: List<Size>, staying: Int }
-
-// All that tells one device from another when its change is taken back. Its addresses count only as
-// far as a usual mask, its own or a peer's can tell them apart.
-pub data Likeness {
-  peers: List<Size>,
-  effort: Int,
-  duplicate: Size?,
-  keeps_address: Bool,
-  original: Setting,
-  current: Setting,
-}
 
 pub type Draft {
   nodes: List<Node>,
@@ -99,6 +88,9 @@ pub fn Draft.with_changes(rig: Rig, changes: [Setting?]) -> Draft {
 
 pub fn Draft.peers(self, index: Size) -> [Size] { @nodes[index].peers }
 
+// What it takes to change the device.
+pub fn Draft.effort(self, index: Size) -> Int { @nodes[index].effort }
+
 // Whether the device may be changed, and hasn't been in this trial.
 pub fn Draft.can_move(self, index: Size) -> Bool {
   @nodes[index].may_change and not @nodes[index].is_in_trial
@@ -109,6 +101,9 @@ pub fn Draft.original(self, index: Size) -> Setting { @nodes[index].settings[0] 
 
 // The setting in this draft, of a device that may be changed.
 pub fn Draft.current(self, index: Size) -> Setting { @changes[index] else @original(index) }
+
+// The settings that any device may have, going by its sheet.
+pub fn Draft.original_settings(self, index: Size) -> [Setting] { @nodes[index].settings }
 
 // The settings that any device may have in this draft.
 pub fn Draft.settings(self, index: Size) -> List<Setting> {
@@ -126,7 +121,7 @@ pub fn Draft.twins(self, index: Size) -> [Size] {
   if @nodes[index].duplicate is some(at) { @duplicates[at].holders } else { [] }
 }
 
-fn Draft.keeps_address(self, index: Size) -> Bool {
+pub fn Draft.keeps_address(self, index: Size) -> Bool {
   @current(index).address == @original(index).address
 }
 
@@ -138,32 +133,6 @@ pub fn Draft.is_contested(self, index: Size) -> Bool {
 
 pub fn Draft.is_duplicated(self, index: Size) -> Bool {
   @keeps_address(index) and @is_contested(index)
-}
-
-pub fn Draft.likeness(self, index: Size) -> Likeness {
-  node = @nodes[index]
-  var narrowest: Prefix = 24
-  for device in node.peers + [index] {
-    for setting in @nodes[device].settings + @settings(device) {
-      narrowest = max(narrowest, setting.prefix)
-    }
-  }
-
-  Likeness {
-    peers: node.peers,
-    effort: node.effort,
-    duplicate: node.duplicate,
-    keeps_address: @keeps_address(index),
-    original: as_first_host(@original(index), narrowest),
-    current: as_first_host(@current(index), narrowest),
-  }
-}
-
-// The ends of the block stay as they are, since a mask may reserve them.
-fn as_first_host(setting: Setting, prefix: Prefix) -> Setting {
-  block = Setting { ..setting, prefix }
-  if not (block.network() < setting.address < block.broadcast()) { return setting }
-  Setting { ..setting, address: block.network() + 1 }
 }
 
 // Changes a device as part of the trial. The address has to be its own, or one that isn't taken.

@@ -3,7 +3,7 @@ import ./drafts { Draft }
 import ./subnets { Prefix, Setting, is_assignable, mask_of }
 
 // The masks that a crew expects to see, from the narrowest. Nothing wider is ever introduced.
-const usual_prefixes: List<Prefix> = [24, 16, 8]
+pub const usual_prefixes: List<Prefix> = [24, 16, 8]
 pub const widest_prefix = 8
 
 // Returns a setting with which the device and the anchor see each other. Of those that reach the

@@ -1,8 +1,9 @@
 // Looks for a short list of changes. Finding the very shortest is as hard as a vertex cover, so
 // this keeps making the best move that it can see, until no move helps.
 import ./devices { Device }
-import ./drafts { Draft, Likeness, Score, ladder_effort }
+import ./drafts { Draft, Score, ladder_effort }
 import ./fitting { fit_to, renumber, widen_to, widest_prefix }
+import ./likeness { Likeness }
 import ./plans { Plan, may_change }
 import ./rig { Rig }
 import ./subnets { Setting }
@@ -113,7 +114,7 @@ fn find_offers(edit draft: Draft, strategy: Strategy) -> Heap<Offer> {
     // Restoring one node may drag the whole rig back with it, so like nodes share one trial.
     quote = if move is :restore(device) {
       restore_prices.get_or_insert_by(
-        draft.likeness(device),
+        Likeness.of(draft, device),
         () => try_out(edit draft, move, strategy),
       )
     } else {
