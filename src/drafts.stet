@@ -146,6 +146,8 @@ pub fn Draft.move(edit self, index: Size, setting: Setting) {
   @score = @score.minus(old_share.minus(@share_of_score(index)))
 }
 
+pub fn Draft.is_trial_empty(self) -> Bool { @before_trial.is_empty() }
+
 pub fn Draft.is_trial_safe(self) -> Bool {
   @before_trial.all(((index, _)) => @peers(index).all(peer => {
     survives(@nodes[index].settings, @nodes[peer].settings, @changes[index], @changes[peer])

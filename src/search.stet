@@ -15,12 +15,25 @@ type Move =
   | renumber(Size)                    // give up a duplicate address
   | restore(Size)                     // take back a change, which later ones may have made needless
 
-// Each of these finds plans that the others miss. Cheap moves can add up to more than one that
-// mends the same problems at once, and a big move can cost more than several cheap ones.
-type Strategy =
-  | cheapest_first
-  | biggest_first
-  | sparing  // cheapest first, but it looks harder for a way around a costly move
+// Which mask a device gets when it joins a peer.
+type JoinMask =
+  | fitted           // the one that `fit_to` chooses
+  | widest_if_saves  // the widest instead, if that saves the effort of a climb
+
+// - `is_ranked_by_size`: the move that mends the most goes first, whatever it costs.
+// - `max_spread`: a round ends at a move that costs over this many times its first, and this many
+//   climbs, since the cheap moves may have opened a way around it that only the next round can
+//   offer. The figure is a rule of thumb: less means more rounds, each of which prices every move.
+table Strategy   | is_ranked_by_size: Bool | join_mask: JoinMask | max_spread: F64? {
+  cheapest_first | false                   | :fitted             | none
+  biggest_first  | true                    | :fitted             | none
+  sparing        | false                   | :widest_if_saves    | 2.0
+}
+
+// The most effort for each problem that a round will pay, given the price of its first move.
+fn Strategy.effort_limit(self, first: Price) -> F64? {
+  @max_spread.map(spread => spread * max(first.effort, F64(ladder_effort)))
+}
 
 // Moves are ordered by rank, and then by what they cost for each problem that they mend. That's
 // negative if the move saves effort.
@@ -85,14 +98,12 @@ fn search_by(take start: Draft, strategy: Strategy) -> Draft {
 fn improve(edit draft: Draft, strategy: Strategy) -> Bool {
   score_before = draft.score
   var offers = find_offers(edit draft, strategy)
-
-  cheapest = offers.peek()?.price.effort else return false
-  costly = 2.0 * max(cheapest, F64(ladder_effort))
+  first = offers.peek() else return false
+  effort_limit = strategy.effort_limit(first.price)
 
   // The moves made since an offer was priced may have raised its price, and then it waits its turn.
   while offers.pop(is_cheaper) is some(offer) {
-    // They may also have opened a cheaper way, which only the next round can offer.
-    if strategy is :sparing and offer.price.effort > costly { break }
+    if effort_limit is some(limit) and offer.price.effort > limit { break }
     if attempt(edit draft, offer.move, strategy) is some(price) {
       repriced = Offer { ..offer, price }
       if is_cheaper(offer, repriced) {
@@ -162,42 +173,50 @@ fn moves(draft: Draft) -> List<Move> {
 // Makes the move as a trial, and returns its price if it's safe and it helps.
 fn attempt(edit draft: Draft, move: Move, strategy: Strategy) -> Price? {
   score_before = draft.score
-  match move {
-    :join(device, anchor) => {
-      if draft.reaches(draft.current(device), anchor) { return none }
-      setting = try fit_to(draft, device, anchor)
-      if strategy is :sparing {
-        lead_sparingly(edit draft, device, setting)
-      } else {
-        lead(edit draft, device, setting)
-      }
-    }
-    :meet(device, peer) => {
-      if draft.reaches(draft.current(device), peer) { return none }
-      lead(edit draft, device, try widen_to(draft, device, peer))
-      if draft.can_move(peer) { lead(edit draft, peer, try fit_to(draft, peer, device)) }
-    }
-    :renumber(device) => {
-      if not draft.is_duplicated(device) { return none }
-      lead(edit draft, device, try renumber(draft, device))
-    }
-    :restore(device) => restore(edit draft, device)
-  }
-
-  if draft.score < score_before and draft.is_trial_safe() {
-    price_of(draft.score.minus(score_before), strategy)
-  } else {
-    none
-  }
+  if not make_move(edit draft, move, strategy.join_mask) { return none }
+  if draft.score >= score_before or not draft.is_trial_safe() { return none }
+  price_of(draft.score.minus(score_before), strategy)
 }
 
 fn price_of(difference: Score, strategy: Strategy) -> Price {
   mended = F64(max(-difference.problems, 1))
   Price {
-    rank: if strategy is :biggest_first { difference.problems } else { 0 },
+    rank: if strategy.is_ranked_by_size { difference.problems } else { 0 },
     effort: F64(difference.effort) / mended,
     typing: F64(difference.typing) / mended,
   }
+}
+
+// Makes the move as a new trial, and returns false if it's needless or can't be finished. Either
+// way, the caller has to keep or undo the trial.
+fn make_move(edit draft: Draft, move: Move, join_mask: JoinMask) -> Bool {
+  match move {
+    :join(device, anchor) => {
+      if draft.reaches(draft.current(device), anchor) { return false }
+      fitted = fit_to(draft, device, anchor) else return false
+      match join_mask {
+        :fitted => lead(edit draft, device, fitted)
+        :widest_if_saves => lead_with_better_mask(edit draft, device, fitted)
+      }
+    }
+    :meet(device, peer) => {
+      if draft.reaches(draft.current(device), peer) { return false }
+      widened = widen_to(draft, device, peer) else return false
+      lead(edit draft, device, widened)
+      if draft.can_move(peer) {
+        fitted = fit_to(draft, peer, device) else return false
+        lead(edit draft, peer, fitted)
+      }
+    }
+    :renumber(device) => {
+      if not draft.is_duplicated(device) { return false }
+      renumbered = renumber(draft, device) else return false
+      lead(edit draft, device, renumbered)
+    }
+    :restore(device) => restore(edit draft, device)
+  }
+
+  true
 }
 
 // If the device's own address is a duplicate, the other holder gives it up instead.
@@ -210,8 +229,11 @@ fn restore(edit draft: Draft, device: Size) {
 }
 
 // With the widest mask, a device may still see its peers where they are, so that their own peers
-// needn't follow. It gets that mask only if this saves the effort of a climb.
-fn lead_sparingly(edit draft: Draft, device: Size, setting: Setting) {
+// needn't follow. It gets that mask only if this saves the effort of a climb. The trial is undone
+// between one mask and the other, so it mustn't hold anything of the caller's.
+fn lead_with_better_mask(edit draft: Draft, device: Size, setting: Setting) {
+  require draft.is_trial_empty()
+
   before = draft.score
   lead(edit draft, device, setting)
   effort_to_beat = draft.score.effort - ladder_effort
