@@ -63,7 +63,7 @@ fn check_rig(rig: Rig, is_floor_only: Bool) -> u8 {
     any Report.of(plan) returned report { plan.rig == rig and io.printed() == report.text().bytes }
   }
 
-  claim before Report.of(plan) { plan.is_floor_only() == is_floor_only }
+  claim before Report.of(plan) { plan.is_floor_only == is_floor_only }
 
   report = Report.of(search.suggest(rig, is_floor_only))
   io.with_stdout(add => add(report.text())) catch e {

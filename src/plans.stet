@@ -8,8 +8,8 @@ import ./subnets { Setting, see_each_other }
 pub type Plan {
   pub readonly rig: Rig,
   pub readonly changes: List<Setting?>,
-  // If the crew has no ladder, this is the rig as the usual changes would have left it.
-  pub readonly with_ladder: Rig? = none,
+  pub readonly is_floor_only: Bool,
+  usual_changes: List<Setting?>,  // the list without --no-ladder, which may be this very one
 }
   claim @changes.size == @rig.devices.size
 
@@ -20,7 +20,7 @@ pub type Plan {
 
   // Without a ladder, nor is any that takes one.
   claim every index, device in @rig.devices {
-    if @with_ladder is not none and device.needs_ladder { @changes[index] is none }
+    if @is_floor_only and device.needs_ladder { @changes[index] is none }
   }
 
   // Nor is a device whose setting is in doubt.
@@ -65,7 +65,7 @@ pub type Plan {
 // Returns none unless the changes are safe.
 pub fn Plan.checked(rig: Rig, changes: [Setting?]) -> Plan? {
   claim if result is some(plan) {
-    plan.rig == rig and plan.changes == changes and not plan.is_floor_only()
+    plan.rig == rig and plan.changes == changes and not plan.is_floor_only
   }
 
   if changes.size != rig.devices.size { return none }
@@ -83,25 +83,23 @@ pub fn Plan.checked(rig: Rig, changes: [Setting?]) -> Plan? {
     if may_break(rig, changes, link) { return none }
   }
 
-  Plan { rig, changes }
+  Plan { rig, changes, is_floor_only: false, usual_changes: changes }
 }
 
-// The plan that takes this one's place if there's no ladder. Returns none unless its changes are
+// The plan that takes the usual one's place with --no-ladder. Returns none unless its changes are
 // safe, and all on the floor.
-pub fn Plan.without_ladder(self, changes: [Setting?]) -> Plan? {
+pub fn Plan.checked_for_floor(usual: Plan, changes: [Setting?]) -> Plan? {
   claim if result is some(plan) {
-    plan.rig == @rig and plan.changes == changes and plan.is_floor_only()
+    plan.rig == usual.rig and plan.changes == changes and plan.is_floor_only
   }
 
-  safe = try Plan.checked(@rig, changes)
-  for index, device in @rig.devices {
+  safe = try Plan.checked(usual.rig, changes)
+  for index, device in usual.rig.devices {
     if device.needs_ladder and changes[index] is not none { return none }
   }
 
-  Plan { ..safe, with_ladder: @after() }
+  Plan { ..safe, is_floor_only: true, usual_changes: usual.changes }
 }
-
-pub fn Plan.is_floor_only(self) -> Bool { @with_ladder is not none }
 
 fn may_break(rig: Rig, changes: [Setting?], link: Link) -> Bool {
   first = rig.devices[link.first]
@@ -112,6 +110,9 @@ fn may_break(rig: Rig, changes: [Setting?], link: Link) -> Bool {
 
 // The rig as it will be once the changes are made. It has no scan, since they'd put it out of date.
 pub fn Plan.after(self) -> Rig { changed(@rig, @changes) }
+
+// The rig as the usual list would leave it, though the crew may have no ladder.
+pub fn Plan.after_usual(self) -> Rig { changed(@rig, @usual_changes) }
 
 fn changed(rig: Rig, changes: [Setting?]) -> Rig {
   require changes.size == rig.devices.size

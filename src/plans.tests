@@ -51,7 +51,7 @@ test "an address that answered a scan can't be given out, on any run" {
 
 fn is_safe_from_floor(devices: [Str], links: [(Size, Size)], changes: [Str]) -> Bool {
   usual = Plan.checked(rig_of(devices, links), devices.map(_ => none)) else panic("safe")
-  usual.without_ladder(changes.map(text => setting_of(text))) is not none
+  Plan.checked_for_floor(usual, changes.map(text => setting_of(text))) is not none
 }
 
 test "with no ladder, only a device on the floor can be changed" {

@@ -56,7 +56,7 @@ spec fn are_changes_in(plan: Plan, lines: [Text]) -> Bool {
 spec fn is_allowed_change(plan: Plan, line: Text) -> Bool {
   any index, device in plan.rig.devices {
     not device.is_locked
-      and not (plan.is_floor_only() and device.needs_ladder)
+      and not (plan.is_floor_only and device.needs_ladder)
       and plan.changes[index] is some(setting)
       and line == describe_change(device, setting)
   }
@@ -423,10 +423,11 @@ fn describe_leftovers(plan: Plan, verdicts: [Verdict]) -> List<Text> {
   var lines = List<Text>()
   for duplicate in after.duplicates() {
     holders = duplicate.holders.map(index => after.devices[index])
-    remedy = remedy_for(holders, plan.is_floor_only() and holders.any(is_worth_a_climb))
+    remedy = remedy_for(holders, plan.is_floor_only and holders.any(is_unlocked_aloft))
     lines.push("{describe_duplicate(after, duplicate)}: {remedy}.")
   }
 
+  usual = plan.after_usual()
   cabled = Cabled.of(after, plan.rig.unlisted())
   for index, link in after.links {
     first = after.devices[link.first]
@@ -436,7 +437,7 @@ fn describe_leftovers(plan: Plan, verdicts: [Verdict]) -> List<Text> {
       :separate_runs => cable_advice(after, cabled, link)
       :duplicate => "sort out the duplicate address"
       :unsure => answer_the_query
-      :one_way | :neither_way => remedy_for([first, second], may_take_a_ladder(plan, link))
+      :one_way | :neither_way => remedy_for([first, second], may_take_a_ladder(plan, usual, link))
     }
 
     lines.push("{names_of(after, link)}: {remedy}.")
@@ -475,13 +476,13 @@ fn with_run(device: Device) -> Text { "{device.name} on {device.run}" }
 
 const answer_the_query = "answer the query, and check again"
 
-fn is_worth_a_climb(device: Device) -> Bool { device.needs_ladder and not device.is_locked }
+fn is_unlocked_aloft(device: Device) -> Bool { device.needs_ladder and not device.is_locked }
 
 // Whether a connection may have been left as it is for want of a ladder.
-fn may_take_a_ladder(plan: Plan, link: Link) -> Bool {
-  usual = plan.with_ladder else return false
-  is_worth_a_climb(plan.rig.devices[link.first])
-    or is_worth_a_climb(plan.rig.devices[link.second])
+fn may_take_a_ladder(plan: Plan, usual: Rig, link: Link) -> Bool {
+  if not plan.is_floor_only { return false }
+  is_unlocked_aloft(plan.rig.devices[link.first])
+    or is_unlocked_aloft(plan.rig.devices[link.second])
     or usual.verdict(link) is :passes
 }
 

@@ -16,13 +16,13 @@ import ./rig { Rig }
 import ./strategies { Strategy }
 
 pub fn suggest(rig: Rig, is_floor_only: Bool = false) -> Plan {
-  claim result.rig == rig and result.is_floor_only() == is_floor_only
+  claim result.rig == rig and result.is_floor_only == is_floor_only
 
   from_floor = floor_list(rig)
   usual = Plan.checked(rig, usual_list(rig, from_floor).changes)
     else panic("the search keeps only safe trials")
   if not is_floor_only { return usual }
-  usual.without_ladder(from_floor.changes)
+  Plan.checked_for_floor(usual, from_floor.changes)
     else panic("the search keeps only safe trials, and moves nothing that's locked")
 }
 
@@ -38,11 +38,11 @@ fn usual_list(rig: Rig, from_floor: Draft) -> Draft {
   if not rig.devices.any(device => device.needs_ladder and may_change(device)) { return from_floor }
   direct = search_in_both_orders(rig)
   best = better_of(direct, from_floor)
-  if not takes_a_ladder(rig, direct) { return best }
+  if not has_climbs(rig, direct) { return best }
   better_of(best, Strategy.sparing.search_from(Draft.with_changes(rig, from_floor.changes)))
 }
 
-fn takes_a_ladder(rig: Rig, draft: Draft) -> Bool {
+fn has_climbs(rig: Rig, draft: Draft) -> Bool {
   for index, device in rig.devices {
     if device.needs_ladder and draft.changes[index] is not none { return true }
   }
