@@ -4,10 +4,11 @@ import ./cables { Cabled }
 import ./devices { Device }
 import ./fixtures { rig_of }
 import ./readings { dotted }
-import ./report { Report, cable_advice, names_of }
+import ./report { Report, cable_advice }
 import ./rig { Link, Rig }
 import ./scans { Answer, Scan }
 import ./search
+import ./wording { names_of }
 
 // The rig once the two runs are patched together, with all that's already patched to them.
 fn patched(rig: Rig, link: Link) -> Rig {

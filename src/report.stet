@@ -1,12 +1,14 @@
 // Puts what was found into words for the crew.
 import ./cables { Cabled }
-import ./devices { Device, Entry }
+import ./devices { Device }
 import ./plans { Plan }
 import ./readings { dotted }
-import ./rig { Duplicate, Link, Rig, Verdict, certain_sight, sight }
-import ./scans { Answer, is_on_sheets }
+import ./rig { Link, Rig, Verdict }
+import ./scans { is_on_sheets }
 import ./sections { Heading, Section, laid_out, lay_out }
-import ./subnets { Setting, mask_of }
+import ./wording {
+  describe_answer, describe_change, describe_duplicate, describe_link, names_of, query, with_run,
+}
 
 pub data Report { sections: List<Section>, totals: Text, is_clear: Bool }
 
@@ -233,43 +235,6 @@ fn queries_on(device: Device) -> List<Text> {
   queries
 }
 
-fn query(device: Device, what: Str, entry: Entry) -> Text {
-  if entry.written.is_empty() { return "{device.name}: the {what} is blank." }
-  doubt = match entry.reading {
-    // Only a mask can be plain and still be queried.
-    :plain(_) => "isn't a row of ones and then zeros, so devices may treat it differently"
-    :padded(_, _) if entry.is_length() => "is a length with padding"
-    :padded(decimal, some(octal)) if octal != decimal => both_readings(decimal, octal)
-    // The same digits are never more in octal.
-    :settled(found, other) =>
-      "{both_readings(max(found, other), min(found, other))}. The scan found {dotted(found)}"
-    :padded(decimal, some(_)) => "is {dotted(decimal)} to inet_aton, but inet_pton refuses it"
-    :padded(decimal, none) => "looks like {dotted(decimal)}, but inet_aton and inet_pton refuse it"
-    :irregular(aton) =>
-      "isn't four decimal numbers. inet_aton reads it as {dotted(aton)}, and inet_pton refuses it"
-    :annotated(addresses) =>
-      "may mean {addresses.map(dotted).join(" or ")}, but inet_pton refuses it as it's written"
-    :unreadable => "can't be read by inet_aton or inet_pton"
-  }
-
-  "{device.name}: the {what} \"{entry.written}\" {doubt}."
-}
-
-fn both_readings(decimal: u32, octal: u32) -> Text {
-  "could be {dotted(decimal)} or, as inet_aton reads it, {dotted(octal)}. inet_pton refuses it"
-}
-
-fn describe_duplicate(rig: Rig, duplicate: Duplicate) -> Text {
-  holders = duplicate.holders.map(index => {
-    device = rig.devices[index]
-    if device.address.reading.only() is none { "possibly {device.name}" } else { device.name }
-  })
-
-  "{dotted(duplicate.address)} on {duplicate.run}: {holders.join(", ")}"
-}
-
-fn describe_answer(answer: Answer) -> Text { "{dotted(answer.address)} on {answer.run}" }
-
 table heading_of(verdict: Verdict) -> Heading {
   :passes                                      => :passing
   :one_way                                     => :one_way
@@ -293,62 +258,6 @@ fn connections(rig: Rig, verdicts: [Verdict], heading: Heading) -> Section {
   }
 
   Section { heading, lines }
-}
-
-pub fn names_of(rig: Rig, link: Link) -> Text {
-  "{rig.devices[link.first].name} and {rig.devices[link.second].name}"
-}
-
-fn describe_link(rig: Rig, link: Link, verdict: Verdict) -> Text {
-  claim if verdict is :passes { result == names_of(rig, link) }
-
-  first = rig.devices[link.first]
-  second = rig.devices[link.second]
-  names = names_of(rig, link)
-  match verdict {
-    :passes => names
-    :separate_runs => "{names} are on separate cable runs, {first.run} and {second.run}."
-    :one_way => {
-      is_first_seeing = certain_sight(first, second) == :only_first
-      if is_first_seeing { one_way(first, second) } else { one_way(second, first) }
-    }
-    :neither_way => "{labeled(first)} and {labeled(second)} don't see each other."
-    :duplicate => "{names} see each other, but at least one has a duplicate address."
-    :unsure => "{names}: {why_unsure(first, second)}."
-  }
-}
-
-fn one_way(seeing: Device, blind: Device) -> Text {
-  "{labeled(seeing)} sees {labeled(blind)}, which doesn't see it back."
-}
-
-fn labeled(device: Device) -> Text {
-  settings = device.settings().map(setting => {
-    if setting.is_usable() { "{setting}" } else { "{setting}, a reserved address" }
-  })
-
-  "{device.name} ({settings.join(" or ")})"
-}
-
-fn why_unsure(first: Device, second: Device) -> Text {
-  if first.settings().is_empty() { return "the address or mask of {first.name} isn't known" }
-  if second.settings().is_empty() { return "the address or mask of {second.name} isn't known" }
-  if certain_sight(first, second) is not none { return "an address may be a duplicate" }
-
-  var working = List<Text>()
-  for a in first.settings() {
-    for b in second.settings() {
-      if sight(a, b) is :both {
-        working.push("as {dotted(a.address)} and {dotted(b.address)}")
-      }
-    }
-  }
-
-  if working.is_empty() {
-    return "it fails in one direction or both, depending on the reading"
-  }
-
-  "they see each other only {working.join(", or ")}"
 }
 
 // The plan avoids every address that the sheets show, but it can't avoid one that they don't.
@@ -401,20 +310,6 @@ fn describe_changes(plan: Plan) -> List<Text> {
   }
 
   on_floor + up_ladder
-}
-
-fn describe_change(device: Device, setting: Setting) -> Text {
-  var steps = List<Text>()
-  if device.address.reading.only() != setting.address {
-    steps.push("address from {device.address.written} to {dotted(setting.address)}")
-  }
-
-  if device.prefix() != setting.prefix {
-    steps.push("mask from {device.mask.written} to {dotted(mask_of(setting.prefix))}")
-  }
-
-  place = if device.needs_ladder { "ladder" } else { "floor" }
-  "{device.name} ({place}): change the {steps.join(", and the ")}."
 }
 
 // What's still wrong once the changes are made, and what might be done about it.
@@ -471,8 +366,6 @@ pub fn cable_advice(rig: Rig, cabled: Cabled, link: Link) -> Text {
   if cabled.rig.verdict(link) is :passes { return cabling }
   "{cabling}, but wouldn't pass with that alone. {next_step}"
 }
-
-fn with_run(device: Device) -> Text { "{device.name} on {device.run}" }
 
 const answer_the_query = "answer the query, and check again"
 
