@@ -2,12 +2,13 @@
 import cli
 import io
 import system
-import ./report { Report, agrees_with_scan, is_all_well }
+import ./report { Report }
 import ./rig { Rig }
 import ./scan_files
 import ./search
 import ./settling { is_settling_of, settle }
 import ./sheets { TextFile }
+import ./wellness { is_all_well, is_well_on_paper }
 
 // Predicts which lighting devices can talk to each other. Each SHEET is a CSV file with the columns
 // name, address, mask, run, ladder, locked and needs. Exits with 0 if all is well, 1 if something
@@ -50,13 +51,8 @@ fn report_error(exit_code: u8, message: Str) -> u8 {
 
 // Prints the report, and returns the exit code.
 fn check_rig(rig: Rig, is_floor_only: Bool) -> u8 {
-  claim if result == 0 {
-    is_all_well(rig) and rig.duplicates().is_empty() and agrees_with_scan(rig)
-  }
-
-  claim if result == 1 {
-    not is_all_well(rig) or not rig.duplicates().is_empty() or not agrees_with_scan(rig)
-  }
+  claim if result == 0 { is_all_well(rig) }
+  claim if result == 1 { not is_all_well(rig) }
 
   // With 0 or 1, the crew has seen the whole report on this rig, and nothing else.
   claim if result <= 1 {
@@ -77,8 +73,8 @@ fn main() -> u8 {
   // Apart from --help, 0 means that the sheets were read and there's nothing to query or mend.
   claim if result == 0 {
     cli.read<Options>(_, _, _, _, _) failed _
-      or (any sheets.load(_) returned rig { is_all_well(rig) }
-        and any with_scans(_, _) returned scanned { agrees_with_scan(scanned) })
+      or (any sheets.load(_) returned rig { is_well_on_paper(rig) }
+        and any with_scans(_, _) returned scanned { is_all_well(scanned) })
   }
 
   // No sheet on the command line is left out.

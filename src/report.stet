@@ -6,6 +6,7 @@ import ./readings { dotted }
 import ./rig { Link, Rig, Verdict }
 import ./scans { is_on_sheets }
 import ./sections { Heading, Section, laid_out, lay_out }
+import ./wellness { agrees_with_scan, is_all_well, is_plain }
 import ./wording {
   describe_answer, describe_change, describe_duplicate, describe_link, names_of, query, with_run,
 }
@@ -14,26 +15,6 @@ pub data Report { sections: List<Section>, totals: Text, is_clear: Bool }
 
 spec fn Report.under(self, heading: Heading) -> [Text] {
   @sections.flat_map(section => if section.heading == heading { section.lines } else { [] })
-}
-
-spec fn is_plain(device: Device) -> Bool {
-  device.address.reading is :plain(_)
-    and device.mask.reading is :plain(_)
-    and device.prefix() is not none
-}
-
-// There's nothing for the crew to query or mend.
-pub spec fn is_all_well(rig: Rig) -> Bool {
-  every device in rig.devices { is_plain(device) }
-    and every index in 0..rig.devices.size { not rig.may_clash(index) }
-    and every link in rig.links { rig.is_sure_to_work(link) }
-}
-
-// If there's a scan, all that answered is on the sheets, and all that should have answered did.
-pub spec fn agrees_with_scan(rig: Rig) -> Bool {
-  scan = rig.scan else return true
-  every answer in scan.answers { is_on_sheets(rig.devices, answer) }
-    and every device in rig.devices { not scan.has_missed(device) }
 }
 
 // An address or a mask that isn't plain has a query of its own, whatever else is queried.
@@ -82,8 +63,7 @@ spec fn is_at_risk(plan: Plan, device: Device) -> Bool {
 
 pub fn Report.of(plan: Plan) -> Report {
   spec rig = plan.rig
-  claim result.is_clear
-    == (is_all_well(rig) and rig.duplicates().is_empty() and agrees_with_scan(rig))
+  claim result.is_clear == is_all_well(rig)
 
   // The connections that are listed as passing are just those that work.
   claim result.under(:passing)
