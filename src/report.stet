@@ -1,14 +1,16 @@
 // Puts what was found into words for the crew.
 import ./cables { Cabled }
 import ./devices { Device }
+import ./findings { Findings, Query, are_verdicts_on }
 import ./plans { Plan }
 import ./readings { dotted }
 import ./rig { Link, Rig, Verdict }
 import ./scans { is_on_sheets }
 import ./sections { Heading, Section, laid_out, lay_out }
-import ./wellness { agrees_with_scan, is_all_well, is_plain }
+import ./wellness { is_all_well }
 import ./wording {
-  describe_answer, describe_change, describe_duplicate, describe_link, names_of, query, with_run,
+  describe_answer, describe_change, describe_duplicate, describe_link, describe_query,
+  describe_scan_totals, describe_totals, names_of, with_run,
 }
 
 pub data Report { sections: List<Section>, totals: Text, is_clear: Bool }
@@ -17,15 +19,15 @@ spec fn Report.under(self, heading: Heading) -> [Text] {
   @sections.flat_map(section => if section.heading == heading { section.lines } else { [] })
 }
 
-// An address or a mask that isn't plain has a query of its own, whatever else is queried.
-spec fn has_queries_on(device: Device, lines: [Text]) -> Bool {
-  (device.address.reading is :plain(_) or lines.has(query(device, "address", device.address)))
-    and ((device.mask.reading is :plain(_) and device.prefix() is not none)
-      or lines.has(query(device, "mask", device.mask)))
-}
-
+// An address or a mask that isn't plain has a line of its own, whatever else is queried.
 spec fn has_every_query(rig: Rig, lines: [Text]) -> Bool {
-  every device in rig.devices { has_queries_on(device, lines) }
+  every device in rig.devices {
+    address = Query { name: device.name, column: :address, entry: device.address }
+    mask = Query { name: device.name, column: :mask, entry: device.mask }
+    (device.address.reading is :plain(_) or lines.has(describe_query(address)))
+      and ((device.mask.reading is :plain(_) and device.prefix() is not none)
+        or lines.has(describe_query(mask)))
+  }
 }
 
 // Each of the plan's changes has a line, since some work only together. Every line is one of them,
@@ -92,28 +94,32 @@ pub fn Report.of(plan: Plan) -> Report {
     == rig.devices.filter(device => is_at_risk(plan, device)).map(device => with_run(device))
 
   found = Findings.of(plan.rig)
-  left = Findings.of(plan.after())
+  after = plan.after()
+  left = Findings.of(after)
   changes = describe_changes(plan)
   var totals = ""
-  if plan.rig.scan is not none { totals.add("Scan: {found.scan_totals()}.\n") }
-  totals.add("As written: {found.totals()}.\n")
+  if plan.rig.scan is not none { totals.add("Scan: {describe_scan_totals(found)}.\n") }
+  totals.add("As written: {describe_totals(found)}.\n")
   if not changes.is_empty() {
-    totals.add("After {changes.size.with_noun("change")}: {left.totals()}.\n")
+    totals.add("After {changes.size.with_noun("change")}: {describe_totals(left)}.\n")
   }
 
   Report {
     sections: [
-      connections(plan.rig, found.verdicts, :passing),
-      Section { heading: :queries, lines: found.queries },
-      Section { heading: :duplicates, lines: found.duplicates },
-      Section { heading: :unlisted, lines: found.unlisted },
-      Section { heading: :silent, lines: found.silent },
-      connections(plan.rig, found.verdicts, :one_way),
-      connections(plan.rig, found.verdicts, :failing),
-      connections(plan.rig, found.verdicts, :waiting),
+      connections(found, :passing),
+      Section { heading: :queries, lines: found.queries.map(query => describe_query(query)) },
+      Section {
+        heading: :duplicates,
+        lines: found.duplicates.map(duplicate => describe_duplicate(plan.rig, duplicate)),
+      },
+      Section { heading: :unlisted, lines: found.unlisted.map(answer => describe_answer(answer)) },
+      Section { heading: :silent, lines: found.silent.map(device => with_run(device)) },
+      connections(found, :one_way),
+      connections(found, :failing),
+      connections(found, :waiting),
       Section { heading: :check_first, lines: describe_risks(plan) },
       Section { heading: :changes, lines: changes },
-      Section { heading: :leftovers, lines: describe_leftovers(plan, left.verdicts) },
+      Section { heading: :leftovers, lines: describe_leftovers(plan, left) },
     ],
     totals,
     is_clear: found.is_clear(),
@@ -142,79 +148,6 @@ pub fn Report.text(self) -> Text {
   lay_out(@sections) + @totals
 }
 
-spec fn are_verdicts_on(rig: Rig, verdicts: [Verdict]) -> Bool {
-  verdicts.size == rig.links.size
-    and every index, link in rig.links { (verdicts[index] is :passes) == rig.is_sure_to_work(link) }
-}
-
-type Findings {
-  queries: List<Text>,
-  duplicates: List<Text>,
-  settled: Int,
-  unlisted: List<Text>,
-  silent: List<Text>,
-  verdicts: List<Verdict>,
-}
-
-fn Findings.of(rig: Rig) -> Findings {
-  claim has_every_query(rig, result.queries)
-  claim result.queries.is_empty() or any device in rig.devices { not is_plain(device) }
-  claim result.duplicates == rig.duplicates().map(found => describe_duplicate(rig, found))
-  claim result.unlisted == rig.unlisted().map(answer => describe_answer(answer))
-  claim result.silent == rig.silent().map(device => with_run(device))
-  claim (result.unlisted.is_empty() and result.silent.is_empty()) == agrees_with_scan(rig)
-  claim are_verdicts_on(rig, result.verdicts)
-
-  Findings {
-    queries: rig.devices.flat_map(device => queries_on(device)),
-    duplicates: rig.duplicates().map(duplicate => describe_duplicate(rig, duplicate)),
-    settled: rig.devices.count(device => device.address.reading is :settled(_, _)),
-    unlisted: rig.unlisted().map(answer => describe_answer(answer)),
-    silent: rig.silent().map(device => with_run(device)),
-    verdicts: rig.links.map(link => rig.verdict(link)),
-  }
-}
-
-fn Findings.is_clear(self) -> Bool {
-  @queries.is_empty()
-    and @duplicates.is_empty()
-    and @unlisted.is_empty()
-    and @silent.is_empty()
-    and @verdicts.all(verdict => verdict is :passes)
-}
-
-fn Findings.scan_totals(self) -> Text {
-  totals = [
-    "{@settled.with_commas()} settled",
-    "{@unlisted.size.with_commas()} not on the sheets",
-    "{@silent.size.with_commas()} silent",
-  ]
-
-  totals.join(", ")
-}
-
-fn Findings.totals(self) -> Text {
-  passing = @verdicts.count(verdict => verdict is :passes)
-  totals = [
-    @queries.size.with_noun("query", "queries"),
-    @duplicates.size.with_noun("duplicate"),
-    "{passing.with_commas()} of {@verdicts.size.with_noun("required connection")} passing",
-  ]
-
-  totals.join(", ")
-}
-
-fn queries_on(device: Device) -> List<Text> {
-  claim result.is_empty() == not device.is_queried()
-  claim result.is_empty() == is_plain(device)
-  claim has_queries_on(device, result)
-
-  var queries = List<Text>()
-  if device.is_address_queried() { queries.push(query(device, "address", device.address)) }
-  if device.is_mask_queried() { queries.push(query(device, "mask", device.mask)) }
-  queries
-}
-
 table heading_of(verdict: Verdict) -> Heading {
   :passes                                      => :passing
   :one_way                                     => :one_way
@@ -222,8 +155,9 @@ table heading_of(verdict: Verdict) -> Heading {
   :unsure                                      => :waiting
 }
 
-fn connections(rig: Rig, verdicts: [Verdict], heading: Heading) -> Section {
-  proved require are_verdicts_on(rig, verdicts)
+fn connections(found: Findings, heading: Heading) -> Section {
+  proved require are_verdicts_on(found.rig, found.verdicts)
+  spec rig = found.rig
   claim result.heading == heading
   claim if heading is :passing {
     result.lines
@@ -231,10 +165,9 @@ fn connections(rig: Rig, verdicts: [Verdict], heading: Heading) -> Section {
   }
 
   var lines = List<Text>()
-  for index, link in rig.links {
-    if heading_of(verdicts[index]) == heading {
-      lines.push(describe_link(rig, link, verdicts[index]))
-    }
+  for index, link in found.rig.links {
+    verdict = found.verdicts[index]
+    if heading_of(verdict) == heading { lines.push(describe_link(found.rig, link, verdict)) }
   }
 
   Section { heading, lines }
@@ -293,10 +226,10 @@ fn describe_changes(plan: Plan) -> List<Text> {
 }
 
 // What's still wrong once the changes are made, and what might be done about it.
-fn describe_leftovers(plan: Plan, verdicts: [Verdict]) -> List<Text> {
-  after = plan.after()
+fn describe_leftovers(plan: Plan, left: Findings) -> List<Text> {
+  after = left.rig
   var lines = List<Text>()
-  for duplicate in after.duplicates() {
+  for duplicate in left.duplicates {
     holders = duplicate.holders.map(index => after.devices[index])
     remedy = remedy_for(holders, plan.is_floor_only and holders.any(is_unlocked_aloft))
     lines.push("{describe_duplicate(after, duplicate)}: {remedy}.")
@@ -307,7 +240,7 @@ fn describe_leftovers(plan: Plan, verdicts: [Verdict]) -> List<Text> {
   for index, link in after.links {
     first = after.devices[link.first]
     second = after.devices[link.second]
-    remedy: Text = match verdicts[index] {
+    remedy: Text = match left.verdicts[index] {
       :passes => continue
       :separate_runs => cable_advice(after, cabled, link)
       :duplicate => "sort out the duplicate address"

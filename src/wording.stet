@@ -1,12 +1,15 @@
 // The words of each line in the report.
-import ./devices { Device, Entry }
+import ./devices { Device }
+import ./findings { Findings, Query }
 import ./readings { dotted }
 import ./rig { Duplicate, Link, Rig, Verdict, certain_sight, sight }
 import ./scans { Answer }
 import ./subnets { Setting, mask_of }
 
-pub fn query(device: Device, what: Str, entry: Entry) -> Text {
-  if entry.written.is_empty() { return "{device.name}: the {what} is blank." }
+pub fn describe_query(query: Query) -> Text {
+  entry = query.entry
+  subject = "{query.name}: the {query.column.name}"
+  if entry.written.is_empty() { return "{subject} is blank." }
   doubt = match entry.reading {
     // Only a mask can be plain and still be queried.
     :plain(_) => "isn't a row of ones and then zeros, so devices may treat it differently"
@@ -24,7 +27,7 @@ pub fn query(device: Device, what: Str, entry: Entry) -> Text {
     :unreadable => "can't be read by inet_aton or inet_pton"
   }
 
-  "{device.name}: the {what} \"{entry.written}\" {doubt}."
+  "{subject} \"{entry.written}\" {doubt}."
 }
 
 fn both_readings(decimal: u32, octal: u32) -> Text {
@@ -112,4 +115,25 @@ pub fn describe_change(device: Device, setting: Setting) -> Text {
 
   place = if device.needs_ladder { "ladder" } else { "floor" }
   "{device.name} ({place}): change the {steps.join(", and the ")}."
+}
+
+pub fn describe_scan_totals(found: Findings) -> Text {
+  totals = [
+    "{found.settled.with_commas()} settled",
+    "{found.unlisted.size.with_commas()} not on the sheets",
+    "{found.silent.size.with_commas()} silent",
+  ]
+
+  totals.join(", ")
+}
+
+pub fn describe_totals(found: Findings) -> Text {
+  passing = found.verdicts.count(verdict => verdict is :passes)
+  totals = [
+    found.queries.size.with_noun("query", "queries"),
+    found.duplicates.size.with_noun("duplicate"),
+    "{passing.with_commas()} of {found.verdicts.size.with_noun("required connection")} passing",
+  ]
+
+  totals.join(", ")
 }
