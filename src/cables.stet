@@ -5,6 +5,14 @@ import ./scans { Answer }
 // Two devices that may have the same address, and are kept apart only by their runs.
 pub data Clash { address: u32, first: Size, second: Size }
 
+// What the crew should do about a connection whose ends are on separate runs. `is_enough` says
+// whether it would pass once they're joined.
+pub type CableAdvice =
+  | unlisted_clash(Answer)
+  | listed_clash(Clash)
+  | lay_cable(is_enough: Bool)
+  | already_joined(is_enough: Bool)
+
 // The rig with all of the cables laid. Two that are each harmless may not be so together.
 pub data Cabled {
   rig: Rig,
@@ -93,12 +101,21 @@ fn first_unlisted_clashes(apart: Rig, joined: Rig, unlisted: [Answer]) -> Map<Te
   firsts
 }
 
+pub fn Cabled.advice_on(self, link: Link) -> CableAdvice {
+  // This comes first, since giving the runs one name would drop that device from the report.
+  if @unlisted_clash_near(link.first) is some(answer) { return :unlisted_clash(answer) }
+  if @clash_near(link.first) is some(clash) { return :listed_clash(clash) }
+
+  is_enough = @rig.verdict(link) is :passes
+  if @cables.has(link) { :lay_cable(is_enough) } else { :already_joined(is_enough) }
+}
+
 // One of the clashes that the cables would bring to this device's network.
-pub fn Cabled.clash_near(self, index: Size) -> Clash? {
+fn Cabled.clash_near(self, index: Size) -> Clash? {
   @clashes.first_where(clash => @rig.devices[clash.first].run == @rig.devices[index].run)
 }
 
 // The first unlisted address that would clash in this device's network.
-pub fn Cabled.unlisted_clash_near(self, index: Size) -> Answer? {
+fn Cabled.unlisted_clash_near(self, index: Size) -> Answer? {
   @unlisted_clashes.get(@rig.devices[index].run)
 }

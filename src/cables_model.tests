@@ -4,11 +4,11 @@ import ./cables { Cabled }
 import ./devices { Device }
 import ./fixtures { rig_of }
 import ./readings { dotted }
-import ./report { Report, cable_advice }
+import ./report { Report }
 import ./rig { Link, Rig }
 import ./scans { Answer, Scan }
 import ./search
-import ./wording { names_of }
+import ./wording { describe_cabling, names_of }
 
 // The rig once the two runs are patched together, with all that's already patched to them.
 fn patched(rig: Rig, link: Link) -> Rig {
@@ -120,7 +120,7 @@ test "a cable is refused for the first unlisted address that would clash, whatev
         near.has(one) and near.any(other => other.address == one.address and other.run != one.run)
       })
 
-      var advice = cable_advice(rig, Cabled.of(rig, []), link)
+      var advice = describe_cabling(rig, link, Cabled.of(rig, []).advice_on(link))
       if clashing.first() is some(first) {
         advice =
           "don't join {run} and {rig.devices[link.second].run} yet, since an unlisted device "

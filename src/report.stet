@@ -1,16 +1,15 @@
-// Puts what was found into words for the crew.
-import ./cables { Cabled }
+// Puts the findings and the plan together into the report, and claims that it leaves nothing out.
 import ./devices { Device }
 import ./findings { Findings, Query, are_verdicts_on }
+import ./leftovers { leftovers_of }
 import ./plans { Plan }
-import ./readings { dotted }
-import ./rig { Link, Rig, Verdict }
+import ./rig { Rig, Verdict }
 import ./scans { is_on_sheets }
 import ./sections { Heading, Section, laid_out, lay_out }
 import ./wellness { is_all_well }
 import ./wording {
-  describe_answer, describe_change, describe_duplicate, describe_link, describe_query,
-  describe_scan_totals, describe_totals, names_of, with_run,
+  describe_answer, describe_change, describe_duplicate, describe_leftover, describe_link,
+  describe_query, describe_scan_totals, describe_totals, names_of, with_run,
 }
 
 pub data Report { sections: List<Section>, totals: Text, is_clear: Bool }
@@ -119,7 +118,10 @@ pub fn Report.of(plan: Plan) -> Report {
       connections(found, :waiting),
       Section { heading: :check_first, lines: describe_risks(plan) },
       Section { heading: :changes, lines: changes },
-      Section { heading: :leftovers, lines: describe_leftovers(plan, left) },
+      Section {
+        heading: :leftovers,
+        lines: leftovers_of(plan, left).map(leftover => describe_leftover(after, leftover)),
+      },
     ],
     totals,
     is_clear: found.is_clear(),
@@ -223,78 +225,4 @@ fn describe_changes(plan: Plan) -> List<Text> {
   }
 
   on_floor + up_ladder
-}
-
-// What's still wrong once the changes are made, and what might be done about it.
-fn describe_leftovers(plan: Plan, left: Findings) -> List<Text> {
-  after = left.rig
-  var lines = List<Text>()
-  for duplicate in left.duplicates {
-    holders = duplicate.holders.map(index => after.devices[index])
-    remedy = remedy_for(holders, plan.is_floor_only and holders.any(is_unlocked_aloft))
-    lines.push("{describe_duplicate(after, duplicate)}: {remedy}.")
-  }
-
-  usual = plan.after_usual()
-  cabled = Cabled.of(after, plan.rig.unlisted())
-  for index, link in after.links {
-    first = after.devices[link.first]
-    second = after.devices[link.second]
-    remedy: Text = match left.verdicts[index] {
-      :passes => continue
-      :separate_runs => cable_advice(after, cabled, link)
-      :duplicate => "sort out the duplicate address"
-      :unsure => answer_the_query
-      :one_way | :neither_way => remedy_for([first, second], may_take_a_ladder(plan, usual, link))
-    }
-
-    lines.push("{names_of(after, link)}: {remedy}.")
-  }
-
-  lines
-}
-
-pub fn cable_advice(rig: Rig, cabled: Cabled, link: Link) -> Text {
-  runs = "{rig.devices[link.first].run} and {rig.devices[link.second].run}"
-
-  // This comes first, since giving the runs one name would drop that device from the report.
-  if cabled.unlisted_clash_near(link.first) is some(answer) {
-    reason = "an unlisted device on {answer.run} could clash at {dotted(answer.address)}"
-    return "don't join {runs} yet, since {reason}. Put it on a sheet, and check again"
-  }
-
-  next_step = "Give the runs that you'd join one name, and check again"
-  if cabled.clash_near(link.first) is some(clash) {
-    pair = "{with_run(rig.devices[clash.first])} and {with_run(rig.devices[clash.second])}"
-    reason = "{pair} could clash at {dotted(clash.address)}"
-    return "don't join {runs} yet, since {reason}. {next_step}"
-  }
-
-  cabling: Text = if cabled.cables.has(link) {
-    "they need a cable between {runs}"
-  } else {
-    "they'll be joined by the cabling above"
-  }
-
-  if cabled.rig.verdict(link) is :passes { return cabling }
-  "{cabling}, but wouldn't pass with that alone. {next_step}"
-}
-
-const answer_the_query = "answer the query, and check again"
-
-fn is_unlocked_aloft(device: Device) -> Bool { device.needs_ladder and not device.is_locked }
-
-// Whether a connection may have been left as it is for want of a ladder.
-fn may_take_a_ladder(plan: Plan, usual: Rig, link: Link) -> Bool {
-  if not plan.is_floor_only { return false }
-  is_unlocked_aloft(plan.rig.devices[link.first])
-    or is_unlocked_aloft(plan.rig.devices[link.second])
-    or usual.verdict(link) is :passes
-}
-
-fn remedy_for(devices: [Device], may_need_ladder: Bool) -> Text {
-  if devices.any(device => device.setting() is none) { return answer_the_query }
-  if devices.all(device => device.is_locked) { return "each is locked, so ask the house" }
-  if may_need_ladder { return "it may take a ladder" }
-  "no safe change was found, though there may be one"
 }

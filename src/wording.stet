@@ -1,6 +1,8 @@
 // The words of each line in the report.
+import ./cables { CableAdvice }
 import ./devices { Device }
 import ./findings { Findings, Query }
+import ./leftovers { Leftover, Remedy }
 import ./readings { dotted }
 import ./rig { Duplicate, Link, Rig, Verdict, certain_sight, sight }
 import ./scans { Answer }
@@ -115,6 +117,48 @@ pub fn describe_change(device: Device, setting: Setting) -> Text {
 
   place = if device.needs_ladder { "ladder" } else { "floor" }
   "{device.name} ({place}): change the {steps.join(", and the ")}."
+}
+
+pub fn describe_leftover(rig: Rig, leftover: Leftover) -> Text {
+  match leftover {
+    :duplicate(found, remedy) => "{describe_duplicate(rig, found)}: {describe_remedy(remedy)}."
+    :connection(link, remedy) => "{names_of(rig, link)}: {describe_remedy(remedy)}."
+    :separate_runs(link, advice) => "{names_of(rig, link)}: {describe_cabling(rig, link, advice)}."
+  }
+}
+
+table describe_remedy(remedy: Remedy) -> Str {
+  :answer_query       => "answer the query, and check again"
+  :ask_house          => "each is locked, so ask the house"
+  :sort_out_duplicate => "sort out the duplicate address"
+  :try_ladder         => "it may take a ladder"
+  :none_found         => "no safe change was found, though there may be one"
+}
+
+const give_one_name = "Give the runs that you'd join one name, and check again"
+
+pub fn describe_cabling(rig: Rig, link: Link, advice: CableAdvice) -> Text {
+  runs = "{rig.devices[link.first].run} and {rig.devices[link.second].run}"
+  match advice {
+    :unlisted_clash(answer) => {
+      reason = "an unlisted device on {answer.run} could clash at {dotted(answer.address)}"
+      "don't join {runs} yet, since {reason}. Put it on a sheet, and check again"
+    }
+    :listed_clash(clash) => {
+      pair = "{with_run(rig.devices[clash.first])} and {with_run(rig.devices[clash.second])}"
+      "don't join {runs} yet, since {pair} could clash at {dotted(clash.address)}. {give_one_name}"
+    }
+    :lay_cable(is_enough) => with_caveat("they need a cable between {runs}", is_enough)
+    :already_joined(is_enough) => with_caveat("they'll be joined by the cabling above", is_enough)
+  }
+}
+
+fn with_caveat(cabling: Str, is_enough: Bool) -> Text {
+  if is_enough {
+    cabling
+  } else {
+    "{cabling}, but wouldn't pass with that alone. {give_one_name}"
+  }
 }
 
 pub fn describe_scan_totals(found: Findings) -> Text {
