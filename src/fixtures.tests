@@ -3,7 +3,7 @@ import ./devices { Device, Entry }
 import ./rig { Link, Rig }
 import ./scan_files
 import ./scans { Scan }
-import ./sheets { TextFile }
+import ./text_files { TextFile }
 
 pub const header = "name,address,mask,run,ladder,locked,needs\n"
 

@@ -7,7 +7,8 @@ import ./rig { Rig }
 import ./scan_files
 import ./search
 import ./settling { is_settling_of, settle }
-import ./sheets { TextFile }
+import ./sheets
+import ./text_files { TextFile }
 import ./wellness { is_all_well, is_well_on_paper }
 
 // Predicts which lighting devices can talk to each other. Each SHEET is a CSV file with the columns

@@ -2,9 +2,10 @@
 import unicode
 import ./devices { Device }
 import ./glibc { Glibc }
+import ./matching { key_of }
 import ./readings { Reading }
 import ./scans { Answer, Scan }
-import ./sheets { Mistake, TextFile, key_of }
+import ./text_files { Mistake, TextFile }
 
 pub fn load(files: [TextFile], devices: [Device]) -> Scan {
   // Every file is read, and pooling them loses nothing.

@@ -4,16 +4,9 @@ part sheets_specs
 import csv
 import unicode
 import ./devices { Device, Entry }
+import ./matching { key_of }
 import ./rig { Link, Rig }
-
-pub data TextFile { name: Text, text: Text }
-
-// A mistake that stops the check. A doubtful address or mask isn't one, since it's queried.
-pub data Mistake { file: Text, line: Int, problem: Text }
-
-Mistake is Shown {
-  fn text(self) -> Text { "{@file}, line {@line}: {@problem}" }
-}
+import ./text_files { Mistake, TextFile }
 
 const columns: List<Text> = ["name", "address", "mask", "run", "ladder", "locked", "needs"]
 
@@ -234,12 +227,6 @@ fn answer_in(text: Str) -> Bool? {
     "no" | "n" => false
     else => none
   }
-}
-
-// Names, runs and headings match whatever their case, their spacing and any unseen characters.
-pub fn key_of(name: Str) -> Text {
-  visible = unicode.split_where(name, unicode.is_default_ignorable).join("")
-  unicode.name_key(unicode.words(visible).join(" "))
 }
 
 // Gives each run the spelling that it first had, so that "Stage" and "stage" compare equal.

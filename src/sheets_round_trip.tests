@@ -3,7 +3,8 @@
 import random { Rng }
 import ./devices { Device, Entry }
 import ./rig { Link, Rig }
-import ./sheets { TextFile, load }
+import ./sheets { load }
+import ./text_files { TextFile }
 
 // A device, with the positions of those that its row needs. Its run is as it was first spelled.
 data Item { device: Device, run_as_written: Text, needs: List<Size> }
