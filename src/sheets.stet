@@ -10,6 +10,7 @@ import ./text_files { Mistake, TextFile }
 
 const columns: List<Text> = ["name", "address", "mask", "run", "ladder", "locked", "needs"]
 
+// A device as its row gives it, before its run and its needs are matched with the other rows'.
 type Row { sheet: Text, line: Int, device: Device, needs: List<Text> }
 
 fn Row.mistake(self, problem: Str) -> Mistake { Mistake { file: @sheet, line: @line, problem } }
@@ -43,9 +44,7 @@ pub fn load(sheets: [TextFile]) -> Rig {
       }
     }
 
-    rows.append(read_rows(sheet) catch csv.ParseError(e) {
-      fail Mistake { file: sheet.name, line: e.line, problem: "{e.kind.message()}" }
-    })
+    rows.append(read_sheet(sheet))
   }
 
   rig = Rig { devices: devices_of(rows), links: links_of(rows) }
@@ -61,11 +60,11 @@ pub fn load(sheets: [TextFile]) -> Rig {
   rig
 }
 
-// A mistake in the line that's being read.
-type BadLine { problem: Text }
+// A mistake in the header or the row that's being read.
+type BadCells { problem: Text }
 
-// csv.named_reader would refuse a repeated heading even on columns that are ignored.
-fn read_rows(sheet: TextFile) -> List<Row> {
+// Whatever goes wrong in the sheet becomes a Mistake here, with its line.
+fn read_sheet(sheet: TextFile) -> List<Row> {
   claim if succeeds and csv.rows(sheet.text, ',') returns table {
     has_rows_of(table, result, table.size) and has_headings_up_to(table, table.size)
   }
@@ -73,12 +72,16 @@ fn read_rows(sheet: TextFile) -> List<Row> {
   claim if succeeds { has_known_runs(result) }
 
   var reader = csv.reader(sheet.text, ',')
-  read_lines(sheet, edit reader) catch BadLine(e) {
-    fail Mistake { file: sheet.name, line: reader.line, problem: e.problem }
+  read_rows(sheet, edit reader) catch failure {
+    fail match failure {
+      BadCells(e) => Mistake { file: sheet.name, line: reader.line, problem: e.problem }
+      csv.ParseError(e) => Mistake { file: sheet.name, line: e.line, problem: "{e.kind.message()}" }
+    }
   }
 }
 
-fn read_lines(sheet: TextFile, edit reader: csv.Reader) -> List<Row> {
+// csv.named_reader would refuse a repeated heading even on columns that are ignored.
+fn read_rows(sheet: TextFile, edit reader: csv.Reader) -> List<Row> {
   proved require reader.remaining() == csv.without_bom(sheet.text, true)
     and reader.separator_byte() == ','
     and not reader.is_exact()
@@ -104,20 +107,19 @@ fn read_lines(sheet: TextFile, edit reader: csv.Reader) -> List<Row> {
 
     spec done += 1
     if reader.row.size != headings.size {
-      fail BadLine { problem: "a row has a different number of cells than the header" }
+      fail BadCells { problem: "a row has a different number of cells than the header" }
     }
 
     refuse_hidden_rows(reader.row)
     refuse_text_with_no_heading(headings, reader.row)
+    if reader.row.all(cell => has_only_spaces(cell)) { continue }
 
-    // A spreadsheet saves an empty row as a line of commas.
-    if reader.row.all(cell => unicode.trim(cell).is_empty()) { continue }
-    line = Line { headings, cells: reader.row }
+    cells = Cells { headings, texts: reader.row }
     rows.push(Row {
       sheet: sheet.name,
       line: reader.line,
-      device: read_device(line),
-      needs: names_in(cell(line, "needs")),
+      device: cells.device(),
+      needs: names_in(cells.under("needs")),
     })
   }
 
@@ -131,8 +133,8 @@ fn read_headings(cells: [Text]) -> List<Text> {
   headings = cells.map(cell => key_of(cell))
   for column in columns {
     count = headings.count(heading => heading == column)
-    if count == 0 { fail BadLine { problem: "there's no {column} column" } }
-    if count > 1 { fail BadLine { problem: "two columns have the same name" } }
+    if count == 0 { fail BadCells { problem: "there's no {column} column" } }
+    if count > 1 { fail BadCells { problem: "two columns have the same name" } }
   }
 
   headings
@@ -141,7 +143,7 @@ fn read_headings(cells: [Text]) -> List<Text> {
 // CSV takes all that's between two quotes for one cell, even if they were meant as ditto marks.
 fn refuse_hidden_rows(cells: [Text]) {
   if cells.any(cell => holds_a_row(cell)) {
-    fail BadLine { problem: "a quote or a ditto mark here hides the next row inside a cell" }
+    fail BadCells { problem: "a quote or a ditto mark here hides the next row inside a cell" }
   }
 }
 
@@ -156,13 +158,19 @@ fn refuse_text_with_no_heading(headings: [Text], cells: [Text]) {
   claim if succeeds { has_headings(headings, cells) }
 
   for at, cell in cells {
-    if headings[at].is_empty() and not key_of(cell).is_empty() {
-      fail BadLine { problem: "column {at + 1} has text in it, but no heading" }
+    if headings[at].is_empty() and not looks_blank(cell) {
+      fail BadCells { problem: "column {at + 1} has text in it, but no heading" }
     }
   }
 }
 
-type Line { headings: [Text], cells: [Text] }
+// A row is skipped only if this is true of all its cells, as when a spreadsheet saves an empty row
+// as a line of commas. It's stricter than `looks_blank`, so a row that has only unseen characters
+// is read, and is refused for its blank name.
+fn has_only_spaces(text: Str) -> Bool { unicode.trim(text).is_empty() }
+
+// Unseen characters count as nothing too. They can't name a device or a run, and need no heading.
+fn looks_blank(text: Str) -> Bool { key_of(text).is_empty() }
 
 fn names_in(list: Str) -> List<Text> {
   claim every part in list.parts(';') {
@@ -172,37 +180,40 @@ fn names_in(list: Str) -> List<Text> {
   list.split(';').map(name => copy unicode.trim(name)).filter(name => not name.is_empty())
 }
 
-fn read_device(line: Line) -> Device {
-  claim if succeeds { is_device_in(line.headings, line.cells, result) }
+// One row's text, to be looked up by column.
+type Cells { headings: [Text], texts: [Text] }
+
+fn Cells.device(self) -> Device {
+  claim if succeeds { is_device_in(@headings, @texts, result) }
   claim if succeeds { not marks_unknown_run(key_of(result.run)) }
 
   Device {
-    name: filled_cell(line, "name"),
-    address: Entry.of_address(cell(line, "address")),
-    mask: Entry.of_mask(cell(line, "mask")),
-    run: known_run(line),
-    needs_ladder: yes_or_no(line, "ladder"),
-    is_locked: yes_or_no(line, "locked"),
+    name: @filled("name"),
+    address: Entry.of_address(@under("address")),
+    mask: Entry.of_mask(@under("mask")),
+    run: @known_run(),
+    needs_ladder: @yes_or_no("ladder"),
+    is_locked: @yes_or_no("locked"),
   }
 }
 
-fn cell(line: Line, column: Str) -> Text {
-  claim result == cell_under(line.headings, line.cells, column)
+fn Cells.under(self, column: Str) -> Text {
+  claim result == cell_under(@headings, @texts, column)
 
-  at = line.headings.find(column) else panic("read_headings has checked the header")
-  unicode.trim(line.cells[at])
+  at = @headings.find(column) else panic("read_headings has checked the header")
+  unicode.trim(@texts[at])
 }
 
-fn filled_cell(line: Line, column: Str) -> Text {
-  text = cell(line, column)
-  if key_of(text).is_empty() { fail BadLine { problem: "the {column} is blank" } }
+fn Cells.filled(self, column: Str) -> Text {
+  text = @under(column)
+  if looks_blank(text) { fail BadCells { problem: "the {column} is blank" } }
   text
 }
 
 // A device whose run isn't known could be on any run, so nothing can be said of the others either.
-fn known_run(line: Line) -> Text {
-  run = filled_cell(line, "run")
-  if marks_unknown_run(key_of(run)) { fail BadLine { problem: "the run isn't known" } }
+fn Cells.known_run(self) -> Text {
+  run = @filled("run")
+  if marks_unknown_run(key_of(run)) { fail BadCells { problem: "the run isn't known" } }
   run
 }
 
@@ -217,8 +228,8 @@ fn is_letter_or_digit(char: Char) -> Bool {
 }
 
 // A blank isn't taken for no, or one that was overlooked would unlock a device.
-fn yes_or_no(line: Line, column: Str) -> Bool {
-  answer_in(cell(line, column)) else fail BadLine { problem: "{column} has to be yes or no" }
+fn Cells.yes_or_no(self, column: Str) -> Bool {
+  answer_in(@under(column)) else fail BadCells { problem: "{column} has to be yes or no" }
 }
 
 fn answer_in(text: Str) -> Bool? {

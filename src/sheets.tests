@@ -127,6 +127,11 @@ test "a run that looks blank is blank" {
     == "tour.csv, line 2: the run is blank"
 }
 
+test "a row of spaces is skipped, but one with an unseen character is refused" {
+  expect load_text("{header} ,\t,\u{a0},,,,\n").devices.is_empty()
+  expect mistake_in("{header},,\u{200b},,,,\n") == "tour.csv, line 2: the name is blank"
+}
+
 test "two columns of notes may have the same heading" {
   text = header.replace("\n", ",Notes,Notes\n") + "Desk,10.0.0.1,8,stage,no,no,,rented,spare\n"
   expect load_text(text).devices == [device("10.0.0.1/8", "Desk")]
