@@ -20,7 +20,7 @@ pub data Findings {
 }
 
 // An address or a mask that isn't plain has a query of its own, whatever else is queried.
-spec fn has_queries_on(device: Device, queries: [Query]) -> Bool {
+pub spec fn has_queries_on(device: Device, queries: [Query]) -> Bool {
   name = device.name
   (device.address.reading is :plain(_)
       or queries.has(Query { name, column: :address, entry: device.address }))

@@ -1,6 +1,6 @@
 // Puts the findings and the plan together into the report, and claims that it leaves nothing out.
 import ./devices { Device }
-import ./findings { Findings, Query, are_verdicts_on }
+import ./findings { Findings, Query, are_verdicts_on, has_queries_on }
 import ./leftovers { leftovers_of }
 import ./plans { Plan }
 import ./rig { Rig, Verdict }
@@ -95,7 +95,10 @@ pub fn Report.of(plan: Plan) -> Report {
   found = Findings.of(plan.rig)
   after = plan.after()
   left = Findings.of(after)
+  duplicates = found.duplicates.map(duplicate => describe_duplicate(plan.rig, duplicate))
   changes = describe_changes(plan)
+  leftovers = leftovers_of(plan, left).map(leftover => describe_leftover(after, leftover))
+
   var totals = ""
   if plan.rig.scan is not none { totals.add("Scan: {describe_scan_totals(found)}.\n") }
   totals.add("As written: {describe_totals(found)}.\n")
@@ -106,11 +109,8 @@ pub fn Report.of(plan: Plan) -> Report {
   Report {
     sections: [
       connections(found, :passing),
-      Section { heading: :queries, lines: found.queries.map(query => describe_query(query)) },
-      Section {
-        heading: :duplicates,
-        lines: found.duplicates.map(duplicate => describe_duplicate(plan.rig, duplicate)),
-      },
+      Section { heading: :queries, lines: describe_queries(found) },
+      Section { heading: :duplicates, lines: duplicates },
       Section { heading: :unlisted, lines: found.unlisted.map(answer => describe_answer(answer)) },
       Section { heading: :silent, lines: found.silent.map(device => with_run(device)) },
       connections(found, :one_way),
@@ -118,10 +118,7 @@ pub fn Report.of(plan: Plan) -> Report {
       connections(found, :waiting),
       Section { heading: :check_first, lines: describe_risks(plan) },
       Section { heading: :changes, lines: changes },
-      Section {
-        heading: :leftovers,
-        lines: leftovers_of(plan, left).map(leftover => describe_leftover(after, leftover)),
-      },
+      Section { heading: :leftovers, lines: leftovers },
     ],
     totals,
     is_clear: found.is_clear(),
@@ -148,6 +145,13 @@ pub fn Report.text(self) -> Text {
   claim result == @sections.flat_map(section => laid_out(section)) + @totals
 
   lay_out(@sections) + @totals
+}
+
+fn describe_queries(found: Findings) -> List<Text> {
+  proved require every device in found.rig.devices { has_queries_on(device, found.queries) }
+  claim has_every_query(found.rig, result)
+
+  found.queries.map(query => describe_query(query))
 }
 
 table heading_of(verdict: Verdict) -> Heading {
