@@ -25,7 +25,7 @@ These are the ones that neither SPEC.md nor README.md gives.
 - `y` and `n` do for `yes` and `no`, and a blank doesn't.
 - A cell that looks as if it holds a row stops the check with 2, since two ditto marks make CSV hide the row between them. That's a cell with a line break and seven or more parts between commas and breaks, of which one is a yes or a no.
 - A connection to a name that's on no sheet, or from a device to itself, stops the check with 2.
-- Sheets need have no required connections, or even devices. The totals then say "0 of 0".
+- Sheets with no required connections, or no devices, exit with 0 if nothing else is wrong. The totals say "0 of 0".
 
 ### Addresses and masks
 - A padded address with just one reading, such as `192.168.001.005`, is still queried, and is judged by that number. The connections of one with two readings pass if they work under both.
