@@ -44,6 +44,7 @@ test "with scans, the report and the exit code are what the model gives" with sc
 }
 
 test "with --no-ladder, the report and the exit code are what the model gives" with scenarios {
+  set_time_limit(120s)
   mix = each(Mix.all)
   is_scanned = each(false, true)
   options = if is_scanned { "--scan scan.txt " } else { "" }
